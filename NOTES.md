@@ -1,0 +1,19 @@
+# Notes
+
+## Open questions about the spec
+- **May adding an item move what was already handed out?** The spec trades whole bundles "whenever
+  envy forms a loop", so here it may. Nobody's bundle loses worth in their own eyes, but they may
+  hold other things. Without trades, the promise can't always be kept.
+- **Who gets an item when several recipients are unenvied?** The spec doesn't say. Here it's the one
+  of them who values it most, which is the only time that one person's values meet another's.
+- **May a value be a fraction?** Here values are whole numbers, such as cents or points, so that
+  rounding never decides whether someone envies.
+
+## Rules that must always hold
+1. Every item goes to exactly one recipient: none is lost, made up or given twice.
+2. By my own values, I don't prefer anyone's bundle to mine once its best item is set aside.
+3. The report shows what each bundle is really worth to me, and where I envy, it names that item.
+4. Rules 1 and 2 still hold after more items are added, and adding one never leaves me worse off.
+5. Envy is never left in a loop, where everyone in it would gain by trading.
+6. An audit passes a division made by hand exactly when it keeps rules 1 and 2.
+7. Values that make no sense are refused, and a refusal changes nothing.
