@@ -5,8 +5,10 @@ pub module
 
 must only panic explicitly
 
+import ./bundles
 import ./valuation
 
 pub type Item = valuation.Item
 pub type Valuation = valuation.Valuation
 pub type InvalidValues = valuation.InvalidValues
+pub type InvalidBundles = bundles.InvalidBundles

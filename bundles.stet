@@ -1,0 +1,62 @@
+// A bundle is a list of items' positions, and a division has one bundle for each recipient.
+
+must only panic explicitly
+
+import ./rules { gives_each_once, times_given }
+import ./valuation { Valuation }
+
+pub type InvalidBundles =
+  | wrong_bundle_count(expected: Size, found: Size)
+  | unknown_item(Size)
+  | given_to_nobody(Size)
+  | given_twice(Size)
+
+InvalidBundles is Shown {
+  fn text(self) -> Text {
+    match self {
+      :wrong_bundle_count(expected, found) =>
+        "there has to be one bundle for each recipient, which is {expected}, but there are {found}"
+      :unknown_item(item) => "there is no item {item}"
+      :given_to_nobody(item) => "item {item} is given to nobody"
+      :given_twice(item) => "item {item} is given more than once"
+    }
+  }
+}
+
+// Fails unless there's a bundle for each recipient, and every item is in exactly one of them.
+pub fn check_bundles(valuation: Valuation, bundles: [List<Size>]) fails InvalidBundles {
+  claim succeeds
+    == (bundles.size == valuation.recipients.size
+      and gives_each_once(bundles, valuation.items.size))
+
+  if bundles.size != valuation.recipients.size {
+    fail :wrong_bundle_count(expected: valuation.recipients.size, found: bundles.size)
+  }
+
+  var counts = List.filled(valuation.items.size, 0)
+  for holder, bundle in bundles {
+    invariant counts.size == valuation.items.size
+    invariant every earlier in bundles[..holder] {
+      every item in earlier { item < counts.size }
+    }
+
+    invariant every item in 0..counts.size { counts[item] == times_given(bundles[..holder], item) }
+
+    for at, item in bundle {
+      invariant counts.size == valuation.items.size
+      invariant every earlier in bundle[..at] { earlier < counts.size }
+      invariant every other in 0..counts.size {
+        counts[other]
+          == times_given(bundles[..holder], other) + bundle[..at].count(each => each == other)
+      }
+
+      if item >= counts.size { fail :unknown_item(item) }
+      counts[item] += 1
+    }
+  }
+
+  for item, count in counts {
+    if count == 0 { fail :given_to_nobody(item) }
+    if count > 1 { fail :given_twice(item) }
+  }
+}

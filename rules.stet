@@ -1,0 +1,49 @@
+// The package's promises, in the spec's terms. Claims are written with these definitions, which are
+// never compiled, and so share nothing with the code that they judge.
+
+import ./valuation { Item }
+
+// How many times an item appears, in all the bundles together.
+pub spec fn times_given(bundles: [List<Size>], item: Int) -> Int {
+  bundles.sum(bundle => bundle.count(each => each == item))
+}
+
+// Each of the first `item_count` items is in exactly one bundle, once, and nothing else is in any.
+pub spec fn gives_each_once(bundles: [List<Size>], item_count: Int) -> Bool {
+  (every bundle in bundles {
+    every item in bundle { item < item_count }
+  }) and every item in 0..item_count { times_given(bundles, item) == 1 }
+}
+
+// What an item is worth to a recipient. Positions that are out of range count for nothing.
+pub spec fn value_of(items: [Item], viewer: Int, item: Int) -> Int {
+  if 0 <= item < items.size and 0 <= viewer < items[item].values.size {
+    items[item].values[viewer]
+  } else {
+    0
+  }
+}
+
+pub spec fn worth_of(items: [Item], viewer: Int, bundle: [Size]) -> Int {
+  bundle.sum(item => value_of(items, viewer, item))
+}
+
+// The value of a bundle's best item, or 0 if it has none.
+pub spec fn best_value(items: [Item], viewer: Int, bundle: [Size]) -> Int {
+  claim result >= 0
+  claim every item in bundle { value_of(items, viewer, item) <= result }
+  claim result == 0 or any item in bundle { value_of(items, viewer, item) == result }
+
+  last = bundle.last() else return 0
+  max(best_value(items, viewer, bundle[..bundle.size - 1]), value_of(items, viewer, last))
+}
+
+// By their own values, nobody prefers another's bundle once its best item is set aside.
+pub spec fn is_fair(items: [Item], bundles: [List<Size>]) -> Bool {
+  every viewer in 0..bundles.size {
+    every holder in 0..bundles.size {
+      worth_of(items, viewer, bundles[holder]) - best_value(items, viewer, bundles[holder])
+        <= worth_of(items, viewer, bundles[viewer])
+    }
+  }
+}
