@@ -2,7 +2,7 @@
 
 must only panic explicitly
 
-import ./rules { gives_each_once, times_given }
+import ./rules { gives_each_once, times_given, worth_of }
 import ./valuation { Valuation }
 
 pub type InvalidBundles =
@@ -59,4 +59,22 @@ pub fn check_bundles(valuation: Valuation, bundles: [List<Size>]) fails InvalidB
     if count == 0 { fail :given_to_nobody(item) }
     if count > 1 { fail :given_twice(item) }
   }
+}
+
+// What a bundle is worth to one recipient. In an i128, no list of Ints is long enough to overflow.
+pub fn bundle_worth(valuation: Valuation, viewer: Size, bundle: [Size]) -> i128 {
+  proved require viewer < valuation.recipients.size
+  proved require every item in bundle { item < valuation.items.size }
+  claim result == worth_of(valuation.items, viewer, bundle)
+  claim result >= 0
+
+  var worth: i128 = 0
+  for at, item in bundle {
+    invariant worth == worth_of(valuation.items, viewer, bundle[..at])
+    invariant 0 <= worth <= at * Int.max_value()
+
+    worth += valuation.items[item].values[viewer]
+  }
+
+  worth
 }

@@ -6,9 +6,13 @@ pub module
 must only panic explicitly
 
 import ./bundles
+import ./report
 import ./valuation
 
 pub type Item = valuation.Item
 pub type Valuation = valuation.Valuation
 pub type InvalidValues = valuation.InvalidValues
 pub type InvalidBundles = bundles.InvalidBundles
+pub type Report = report.Report
+pub type View = report.View
+pub type Envy = report.Envy

@@ -1,0 +1,94 @@
+// How each recipient sees each bundle, and what any envy comes down to.
+
+must only panic explicitly
+
+import ./bundles { InvalidBundles, bundle_worth, check_bundles }
+import ./rules { best_value, gives_each_once, is_fair, value_of, worth_of }
+import ./valuation { Item, Valuation }
+
+// The item in a case is the one that the viewer values most in the envied bundle.
+pub type Envy =
+  | no_envy
+  | up_to(item: Size)   // The envy ends once this item is set aside.
+  | beyond(item: Size)  // The envy remains even then, so the division isn't fair.
+
+// One bundle, as one recipient sees it.
+pub data View { worth: i128, envy: Envy }
+
+// `views[viewer][holder]` is how the recipient `viewer` sees `bundles[holder]`.
+pub type Report {
+  pub readonly valuation: Valuation,
+  pub readonly bundles: List<List<Size>>,
+  pub readonly views: List<List<View>>,
+}
+  claim @bundles.size == @valuation.recipients.size
+  claim gives_each_once(@bundles, @valuation.items.size)
+  claim @views.size == @bundles.size
+  claim every viewer, row in @views { is_true_row(row, @valuation.items, viewer, @bundles) }
+
+spec fn is_true_row(row: [View], items: [Item], viewer: Int, bundles: [List<Size>]) -> Bool {
+  0 <= viewer < bundles.size and row.size == bundles.size and every holder, view in row {
+    is_true_view(view, items, viewer, bundles[holder], worth_of(items, viewer, bundles[viewer]))
+  }
+}
+
+spec fn is_true_view(view: View, items: [Item], viewer: Int, bundle: [Size], own: Int) -> Bool {
+  worth = worth_of(items, viewer, bundle)
+  best = best_value(items, viewer, bundle)
+  view.worth == worth and match view.envy {
+    :no_envy => worth <= own
+    :up_to(item) =>
+      bundle.has(item) and value_of(items, viewer, item) == best and worth - best <= own < worth
+    :beyond(item) =>
+      bundle.has(item) and value_of(items, viewer, item) == best and own < worth - best
+  }
+}
+
+// Reports on any division, fair or not. `bundles` has a list of items for each recipient.
+pub fn Report.audit(valuation: Valuation, bundles: [List<Size>]) -> Report fails InvalidBundles {
+  claim succeeds
+    == (bundles.size == valuation.recipients.size
+      and gives_each_once(bundles, valuation.items.size))
+  claim if succeeds { result.valuation == valuation and result.bundles == bundles }
+
+  check_bundles(valuation, bundles)
+  report_on(valuation, bundles)
+}
+
+pub fn report_on(valuation: Valuation, bundles: [List<Size>]) -> Report {
+  proved require bundles.size == valuation.recipients.size
+  proved require gives_each_once(bundles, valuation.items.size)
+  claim result.valuation == valuation and result.bundles == bundles
+
+  var views = List<List<View>>()
+  for viewer in 0..bundles.size {
+    invariant views.size == viewer
+    invariant every earlier, row in views { is_true_row(row, valuation.items, earlier, bundles) }
+
+    own = bundle_worth(valuation, viewer, bundles[viewer])
+    views.push(bundles.map(bundle => view_of(valuation, viewer, bundle, own)))
+  }
+
+  Report { valuation, bundles, views }
+}
+
+fn view_of(valuation: Valuation, viewer: Size, bundle: [Size], own: i128) -> View {
+  proved require viewer < valuation.recipients.size and own >= 0
+  proved require every item in bundle { item < valuation.items.size }
+  claim is_true_view(result, valuation.items, viewer, bundle, own)
+
+  worth = bundle_worth(valuation, viewer, bundle)
+  if worth <= own { return View { worth, envy: :no_envy } }
+
+  best = bundle.max_by(item => valuation.items[item].values[viewer])
+    else panic("an envied bundle has an item")
+  rest = worth - valuation.items[best].values[viewer]
+  View { worth, envy: if rest <= own { :up_to(best) } else { :beyond(best) } }
+}
+
+// Whether all envy comes down to one item.
+pub fn Report.is_fair(self) -> Bool {
+  claim result == is_fair(@valuation.items, @bundles)
+
+  @views.all(row => row.all(view => view.envy is not :beyond(_)))
+}
