@@ -42,7 +42,7 @@ pub spec fn is_untangled(worths: [List<i128>]) -> Bool {
 //
 // It walks from a recipient to someone who envies them, and on, until it meets its own path. At a
 // dead end, that recipient can't be in a loop, and is cleared so that no later walk goes there.
-fn find_loop(worths: [List<i128>]) -> List<Size>? {
+pub fn find_loop(worths: [List<i128>]) -> List<Size>? {
   proved require is_square(worths)
   claim if result is some(circle) {
     is_loop(worths, circle) and circle.all_distinct(member => member)

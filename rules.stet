@@ -47,3 +47,10 @@ pub spec fn is_fair(items: [Item], bundles: [List<Size>]) -> Bool {
     }
   }
 }
+
+// By their own values, everyone's bundle is worth at least as much as the one they had before.
+pub spec fn nobody_loses(items: [Item], before: [List<Size>], after: [List<Size>]) -> Bool {
+  before.size == after.size and every viewer in 0..after.size {
+    worth_of(items, viewer, after[viewer]) >= worth_of(items, viewer, before[viewer])
+  }
+}

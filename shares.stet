@@ -1,0 +1,136 @@
+// The steps of envy-cycle elimination, on bundles and the table of their worths.
+
+must only panic explicitly
+
+import ./bundles { bundle_worth }
+import ./loops { find_loop, is_loop, is_square, is_untangled }
+import ./rules { nobody_loses, worth_of }
+import ./valuation { Item, Valuation }
+
+// `worths[holder][viewer]` is what `bundles[holder]` is worth to the recipient `viewer`. It's kept
+// up to date so that handing out an item never has to add up a bundle again.
+pub type Shares { pub readonly bundles: List<List<Size>>, pub readonly worths: List<List<i128>> }
+  claim @worths.size == @bundles.size and is_square(@worths)
+
+// The table of worths is right for these items.
+pub spec fn Shares.is_priced(self, items: [Item]) -> Bool {
+  every holder in 0..@bundles.size {
+    every viewer in 0..@bundles.size {
+      @worths[holder][viewer] == worth_of(items, viewer, @bundles[holder])
+    }
+  }
+}
+
+pub fn Shares.new(valuation: Valuation, take bundles: List<List<Size>>) -> Shares {
+  proved require bundles.size == valuation.recipients.size
+  proved require every bundle in bundles {
+    every item in bundle { item < valuation.items.size }
+  }
+
+  claim result.bundles == old bundles and result.is_priced(valuation.items)
+
+  worths = bundles.map(bundle => worths_to_everyone(valuation, bundle))
+  Shares { bundles, worths }
+}
+
+fn worths_to_everyone(valuation: Valuation, bundle: [Size]) -> List<i128> {
+  proved require every item in bundle { item < valuation.items.size }
+  claim result.size == valuation.recipients.size
+  claim every viewer, worth in result { worth == worth_of(valuation.items, viewer, bundle) }
+
+  List.filled_by(valuation.recipients.size, viewer => bundle_worth(valuation, viewer, bundle))
+}
+
+// Trades whole bundles around each loop of envy, until there's none.
+pub fn Shares.trade_away_loops(edit self, items: ProofOnly<List<Item>>) {
+  proved require @is_priced(items)
+  claim @is_priced(items) and is_untangled(@worths)
+  claim is_permutation(@bundles, old @bundles) and nobody_loses(items, old @bundles, @bundles)
+  claim if is_untangled(old @worths) { @bundles == old @bundles }
+  claim terminates
+
+  while find_loop(@worths) is some(circle) {
+    invariant @is_priced(items)
+    invariant is_permutation(@bundles, old @bundles) and nobody_loses(items, old @bundles, @bundles)
+    invariant if is_untangled(old @worths) { self == old self }
+    decreases room_to_gain(@worths)
+
+    spec before = self
+    @trade(circle, items)
+    proof permutation_transitive(@bundles, before.bundles, old @bundles)
+    proof gains_use_up_room(before.worths, @worths, circle[0])
+  }
+}
+
+// Gives everyone in the circle the bundle that they envy.
+fn Shares.trade(edit self, circle: [Size], items: ProofOnly<List<Item>>) {
+  proved require @is_priced(items)
+  proved require is_loop(@worths, circle) and circle.all_distinct(member => member)
+  claim @is_priced(items) and is_permutation(@bundles, old @bundles)
+  claim @bundles.size == old @bundles.size
+  claim every viewer in 0..@worths.size { @worths[viewer][viewer] >= old @worths[viewer][viewer] }
+  claim @worths[circle[0]][circle[0]] > old @worths[circle[0]][circle[0]]
+
+  pass_along(edit @bundles, circle)
+  pass_along(edit @worths, circle)
+}
+
+// Each place in the circle gets what the one before it had, and the first gets the last one's.
+fn pass_along<T>(edit rows: List<List<T>>, circle: [Size]) {
+  proved require circle.size > 0 and circle.all_distinct(place => place)
+  proved require every place in circle { place < rows.size }
+  claim rows.size == old rows.size and is_permutation(rows, old rows)
+  claim every place in 0..rows.size { identical(rows[place], old rows[source_of(circle, place)]) }
+
+  for at in 1..circle.size {
+    invariant rows.size == old rows.size and is_permutation(rows, old rows)
+    invariant identical(rows[circle[0]], old rows[circle[at - 1]])
+    invariant every done in 1..at { identical(rows[circle[done]], old rows[circle[done - 1]]) }
+    invariant every place in 0..rows.size {
+      circle[..at].has(place) or identical(rows[place], old rows[place])
+    }
+
+    rows.swap(circle[0], circle[at])
+  }
+}
+
+// Whose bundle a recipient holds after a trade around the circle.
+spec fn source_of(circle: [Size], member: Int) -> Int {
+  at = circle.find_where(each => each == member) else return member
+  circle[if at == 0 { circle.size - 1 } else { at - 1 }]
+}
+
+// Every trade raises what some recipients' own bundles are worth to them, and lowers nobody's. That
+// can't go on forever, which is why trading ends.
+spec fn room_to_gain(worths: [List<i128>]) -> Int {
+  require is_square(worths)
+  claim result >= 0
+
+  range_list(0, worths.size).sum(viewer => room_of(worths, viewer))
+}
+
+spec fn room_of(worths: [List<i128>], viewer: Int) -> Int {
+  claim result >= 0
+
+  if 0 <= viewer < worths.size and viewer < worths[viewer].size {
+    i128.max_value() - worths[viewer][viewer]
+  } else {
+    0
+  }
+}
+
+proof fn gains_use_up_room(before: [List<i128>], after: [List<i128>], winner: Size) {
+  require is_square(before) and is_square(after) and winner < before.size == after.size
+  require every viewer in 0..after.size { after[viewer][viewer] >= before[viewer][viewer] }
+  require after[winner][winner] > before[winner][winner]
+  claim room_to_gain(after) < room_to_gain(before)
+
+  everyone = range_list(0, after.size)
+  sum_without(everyone, winner, viewer => room_of(after, viewer))
+  sum_without(everyone, winner, viewer => room_of(before, viewer))
+  sum_le(
+    everyone.without(winner),
+    viewer => room_of(after, viewer),
+    viewer => room_of(before, viewer),
+  )
+}
