@@ -6,6 +6,7 @@ pub module
 must only panic explicitly
 
 import ./bundles
+import ./division
 import ./report
 import ./valuation
 
@@ -16,3 +17,4 @@ pub type InvalidBundles = bundles.InvalidBundles
 pub type Report = report.Report
 pub type View = report.View
 pub type Envy = report.Envy
+pub type Division = division.Division

@@ -38,6 +38,17 @@ pub spec fn is_untangled(worths: [List<i128>]) -> Bool {
     and (worths.size == 0 or any holder in 0..worths.size { is_unenvied(worths, holder) })
 }
 
+pub fn is_envied(worths: [List<i128>], holder: Size) -> Bool {
+  proved require is_square(worths) and holder < worths.size
+  claim result == not is_unenvied(worths, holder)
+
+  for viewer, worth in worths[holder] {
+    if worth > worths[viewer][viewer] { return true }
+  }
+
+  false
+}
+
 // Returns recipients of whom each envies the one before, and the first the last, if there are any.
 //
 // It walks from a recipient to someone who envies them, and on, until it meets its own path. At a

@@ -3,8 +3,9 @@
 must only panic explicitly
 
 import ./bundles { bundle_worth }
-import ./loops { find_loop, is_loop, is_square, is_untangled }
-import ./rules { nobody_loses, worth_of }
+import ./lemmas
+import ./loops { find_loop, is_envied, is_loop, is_square, is_unenvied, is_untangled }
+import ./rules { gives_each_once, is_fair, nobody_loses, value_of, worth_of }
 import ./valuation { Item, Valuation }
 
 // `worths[holder][viewer]` is what `bundles[holder]` is worth to the recipient `viewer`. It's kept
@@ -39,6 +40,78 @@ fn worths_to_everyone(valuation: Valuation, bundle: [Size]) -> List<i128> {
   claim every viewer, worth in result { worth == worth_of(valuation.items, viewer, bundle) }
 
   List.filled_by(valuation.recipients.size, viewer => bundle_worth(valuation, viewer, bundle))
+}
+
+// What holds from one item to the next, once the first `given` items have been handed out.
+pub spec fn Shares.is_settled(self, items: [Item], given: Int) -> Bool {
+  @is_priced(items)
+    and gives_each_once(@bundles, given)
+    and is_fair(items, @bundles)
+    and is_untangled(@worths)
+}
+
+// Gives the next item to someone whom nobody envies, and trades away any loops that this makes.
+pub fn Shares.hand_out(edit self, valuation: Valuation, item: Size) {
+  proved require @bundles.size == valuation.recipients.size and item < valuation.items.size
+  proved require @is_settled(valuation.items, item)
+  claim @is_settled(valuation.items, item + 1)
+  claim nobody_loses(valuation.items, old @bundles, @bundles)
+
+  receiver = keenest_unenvied(@worths, valuation.items[item].values)
+  proof lemmas.giving_to_the_unenvied_is_fair(valuation.items, @bundles, receiver, item)
+  proof lemmas.giving_the_next_item_keeps_each_once(@bundles, receiver, item)
+  @give(valuation, receiver, item)
+
+  spec before = @bundles
+  @trade_away_loops(proof_only(valuation.items))
+  proof lemmas.trades_keep_the_promises(valuation.items, before, @bundles, item + 1)
+}
+
+// Of those whom nobody envies, returns the first who puts the highest value on the item.
+fn keenest_unenvied(worths: [List<i128>], values: [Int]) -> Size {
+  proved require is_square(worths) and is_untangled(worths) and values.size == worths.size > 0
+  claim result < worths.size and is_unenvied(worths, result)
+  claim every other in 0..worths.size {
+    if is_unenvied(worths, other) { values[other] <= values[result] }
+  }
+
+  var keenest: Size? = none
+  for holder, value in values {
+    invariant if keenest is some(found) { found < holder and is_unenvied(worths, found) }
+    invariant every other in 0..holder {
+      if is_unenvied(worths, other) { keenest is some(found) and values[other] <= values[found] }
+    }
+
+    if keenest is some(found) and values[found] >= value { continue }
+    if not is_envied(worths, holder) { keenest = holder }
+  }
+
+  keenest else panic("where envy forms no loop, someone is unenvied")
+}
+
+fn Shares.give(edit self, valuation: Valuation, receiver: Size, item: Size) {
+  proved require receiver < @bundles.size == valuation.recipients.size
+  proved require item < valuation.items.size and @is_priced(valuation.items)
+  claim @bundles == (old @bundles).with_item_at(receiver, old @bundles[receiver] + [item])
+  claim @is_priced(valuation.items)
+
+  for viewer, value in valuation.items[item].values {
+    invariant @worths.size == old @worths.size and is_square(@worths)
+    invariant every holder in 0..@worths.size {
+      holder == receiver or @worths[holder] == old @worths[holder]
+    }
+
+    invariant every each, worth in @worths[receiver] {
+      worth
+        == old @worths[receiver][each]
+          + if each < viewer { value_of(valuation.items, each, item) } else { 0 }
+    }
+
+    proof lemmas.worth_fits(valuation.items, viewer, @bundles[receiver])
+    @worths[receiver][viewer] += value
+  }
+
+  @bundles[receiver].push(item)
 }
 
 // Trades whole bundles around each loop of envy, until there's none.

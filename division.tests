@@ -1,0 +1,25 @@
+import ./helpers { valuation_of }
+
+test "an item goes to someone unenvied, even if another wants it more" {
+  expect Division.by_envy_cycles(valuation_of([[9, 9], [1, 1]])).bundles() == [[0], [1]]
+}
+
+test "of the unenvied, the one who values an item most gets it, and the first wins a tie" {
+  expect Division.by_envy_cycles(valuation_of([[1], [7], [7]])).bundles() == [[], [0], []]
+}
+
+test "bundles are traded as soon as envy forms a loop" {
+  // The second recipient envies item 0, and so gets item 1, which the first would rather have.
+  expect Division.by_envy_cycles(valuation_of([[5, 9], [4, 1]])).bundles() == [[1], [0]]
+}
+
+test "one recipient gets everything, and no items leave every bundle empty" {
+  expect Division.by_envy_cycles(valuation_of([[3, 0, 2]])).bundles() == [[0, 1, 2]]
+  expect Division.by_envy_cycles(valuation_of([[], []])).bundles() == [[], []]
+}
+
+test "the report names the item that the envy comes down to" {
+  report = Division.by_envy_cycles(valuation_of([[9, 1], [8, 2]])).report()
+  expect report.bundles == [[0], [1]]
+  expect report.views[1][0].envy == :up_to(0) and report.views[0][1].envy == :no_envy
+}
