@@ -2,10 +2,11 @@
 
 must only panic explicitly
 
+import ./lemmas
 import ./report { Report, report_on }
-import ./rules { gives_each_once, is_envy_loop, is_fair }
+import ./rules { gives_each_once, is_envy_loop, is_fair, nobody_loses }
 import ./shares { Shares }
-import ./valuation { Valuation }
+import ./valuation { InvalidValues, Item, Valuation, is_well_valued }
 
 pub type Division { pub readonly valuation: Valuation, shares: Shares }
   claim @shares.bundles.size == @valuation.recipients.size
@@ -35,6 +36,21 @@ pub fn Division.by_envy_cycles(take valuation: Valuation) -> Division {
   }
 
   Division { valuation, shares }
+}
+
+// Hands out one more item, whose position is after all the others. That may set off a trade of
+// whole bundles, so read `bundles()` again afterward.
+pub fn Division.add(edit self, take item: Item) fails InvalidValues {
+  claim succeeds == is_well_valued(old item, @valuation.recipients.size)
+  claim if fails { self == old self }
+  claim @valuation.recipients == old @valuation.recipients
+  claim if succeeds { @valuation.items == old @valuation.items + [old item] }
+  claim nobody_loses(@valuation.items, old @shares.bundles, @shares.bundles)
+
+  position = @valuation.items.size
+  @valuation.add(item)
+  proof lemmas.a_new_item_changes_no_bundle(old @valuation.items, old item, @shares.bundles)
+  @shares.hand_out(@valuation, position)
 }
 
 // Has a bundle for each recipient, which lists the positions of their items.

@@ -23,3 +23,19 @@ test "the report names the item that the envy comes down to" {
   expect report.bundles == [[0], [1]]
   expect report.views[1][0].envy == :up_to(0) and report.views[0][1].envy == :no_envy
 }
+
+test "an added item is handed out like any other, and may set off a trade" {
+  var division = Division.by_envy_cycles(valuation_of([[5], [4]]))
+  expect division.bundles() == [[0], []]
+  division.add(Item { name: "clock", values: [9, 1] })
+  expect division.bundles() == [[1], [0]]
+  expect division.valuation.items[1].name == "clock"
+}
+
+test "a refused item changes nothing" {
+  before = Division.by_envy_cycles(valuation_of([[5], [4]]))
+  var division = copy before
+  expect division.add(Item { name: "debt", values: [1, -1] }) fails :negative(1, 1)
+  expect division.add(Item { name: "clock", values: [1] }) fails :wrong_count(1, 2, 1)
+  expect division == before
+}

@@ -59,3 +59,13 @@ pub proof fn trades_keep_the_promises(
     permutation_sum(after, before, bundle => bundle.count(each => each == item))
   }
 }
+
+pub proof fn a_new_item_changes_no_bundle(items: [Item], new_item: Item, bundles: [List<Size>]) {
+  require gives_each_once(bundles, items.size)
+  claim every bundle in bundles {
+    every viewer in 0..bundles.size {
+      worth_of(items + [new_item], viewer, bundle) == worth_of(items, viewer, bundle)
+        and best_value(items + [new_item], viewer, bundle) == best_value(items, viewer, bundle)
+    }
+  }
+}
