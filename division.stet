@@ -6,6 +6,7 @@ import ./lemmas
 import ./report { Report, report_on }
 import ./rules { gives_each_once, is_envy_loop, is_fair, nobody_loses }
 import ./shares { Shares }
+import ./turns { take_turns }
 import ./valuation { InvalidValues, Item, Valuation, is_well_valued }
 
 pub type Division { pub readonly valuation: Valuation, shares: Shares }
@@ -35,6 +36,36 @@ pub fn Division.by_envy_cycles(take valuation: Valuation) -> Division {
     shares.hand_out(valuation, item)
   }
 
+  Division { valuation, shares }
+}
+
+// The recipients take turns in the order they're listed, and each picks their favorite of the items
+// that are left.
+pub fn Division.by_turns(take valuation: Valuation) -> Division {
+  claim result.valuation == old valuation
+
+  // Nobody envies a later picker, so turns leave no loop to trade away.
+  bundles = take_turns(valuation)
+  settle(valuation, bundles)
+}
+
+// Makes a Division of bundles that are already fair.
+fn settle(take valuation: Valuation, take bundles: List<List<Size>>) -> Division {
+  proved require bundles.size == valuation.recipients.size
+  proved require gives_each_once(bundles, valuation.items.size)
+    and is_fair(valuation.items, bundles)
+  claim result.valuation == old valuation
+  claim is_permutation(result.shares.bundles, old bundles)
+  claim nobody_loses(result.valuation.items, old bundles, result.shares.bundles)
+
+  var shares = Shares.new(valuation, bundles)
+  shares.trade_away_loops(proof_only(valuation.items))
+  proof lemmas.trades_keep_the_promises(
+    valuation.items,
+    old bundles,
+    shares.bundles,
+    valuation.items.size,
+  )
   Division { valuation, shares }
 }
 

@@ -39,3 +39,13 @@ test "a refused item changes nothing" {
   expect division.add(Item { name: "clock", values: [1] }) fails :wrong_count(1, 2, 1)
   expect division == before
 }
+
+test "a division by turns takes further items too" {
+  var division = Division.by_turns(valuation_of([[9, 2, 1], [8, 3, 1]]))
+  expect division.bundles() == [[0, 2], [1]]
+
+  // Added items don't go by turns. The second recipient is the unenvied one for both of these.
+  division.add(Item { name: "clock", values: [1, 1] })
+  division.add(Item { name: "vase", values: [2, 1] })
+  expect division.bundles() == [[0, 2], [1, 3, 4]]
+}
