@@ -2,9 +2,10 @@
 
 must only panic explicitly
 
+import ./bundles { InvalidBundles }
 import ./lemmas
 import ./report { Report, report_on }
-import ./rules { gives_each_once, is_envy_loop, is_fair, nobody_loses }
+import ./rules { gives_each_once, has_envy_loop, is_fair, nobody_loses }
 import ./shares { Shares }
 import ./turns { take_turns }
 import ./valuation { InvalidValues, Item, Valuation, is_well_valued }
@@ -19,9 +20,18 @@ pub type Division { pub readonly valuation: Valuation, shares: Shares }
   claim is_fair(@valuation.items, @shares.bundles)
 
   // Envy is never left in a loop.
-  claim every circle: List<Size> { not is_envy_loop(@valuation.items, @shares.bundles, circle) }
+  claim not has_envy_loop(@valuation.items, @shares.bundles)
 
   claim @shares.is_settled(@valuation.items, @valuation.items.size)
+
+// The recipient `viewer` prefers the bundle of `holder`, even without its best item.
+pub data Unfair { viewer: Size, holder: Size }
+
+Unfair is Shown {
+  fn text(self) -> Text {
+    "recipient {@viewer} envies recipient {@holder} by more than one item"
+  }
+}
 
 // Hands out the items in the order they're listed, each to someone whom nobody envies, and trades
 // whole bundles whenever envy forms a loop.
@@ -49,6 +59,33 @@ pub fn Division.by_turns(take valuation: Valuation) -> Division {
   settle(valuation, bundles)
 }
 
+// Carries on from a fair division that was made by hand or saved earlier, so that items can be
+// added to it. Everyone keeps their bundle, unless their envy forms a loop, which is traded away.
+pub fn Division.from_bundles(take valuation: Valuation, take bundles: List<List<Size>>) -> Division
+    fails InvalidBundles | Unfair {
+  spec items = old valuation.items
+
+  claim succeeds
+    == (old bundles.size == old valuation.recipients.size
+      and gives_each_once(old bundles, items.size)
+      and is_fair(items, old bundles))
+  claim if succeeds {
+    result.valuation == old valuation
+      and is_permutation(result.bundles(), old bundles)
+      and nobody_loses(items, old bundles, result.bundles())
+      and (has_envy_loop(items, old bundles) or result.bundles() == old bundles)
+  }
+
+  report = Report.audit(valuation, bundles)
+  for viewer, row in report.views {
+    if row.find_where(view => view.envy is :beyond(_)) is some(holder) {
+      fail Unfair { viewer, holder }
+    }
+  }
+
+  settle(valuation, bundles)
+}
+
 // Makes a Division of bundles that are already fair.
 fn settle(take valuation: Valuation, take bundles: List<List<Size>>) -> Division {
   proved require bundles.size == valuation.recipients.size
@@ -57,6 +94,7 @@ fn settle(take valuation: Valuation, take bundles: List<List<Size>>) -> Division
   claim result.valuation == old valuation
   claim is_permutation(result.shares.bundles, old bundles)
   claim nobody_loses(result.valuation.items, old bundles, result.shares.bundles)
+  claim has_envy_loop(result.valuation.items, old bundles) or result.shares.bundles == old bundles
 
   var shares = Shares.new(valuation, bundles)
   shares.trade_away_loops(proof_only(valuation.items))

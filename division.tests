@@ -49,3 +49,22 @@ test "a division by turns takes further items too" {
   division.add(Item { name: "vase", values: [2, 1] })
   expect division.bundles() == [[0, 2], [1, 3, 4]]
 }
+
+test "a fair division made by hand is kept, and takes further items" {
+  var division = Division.from_bundles(valuation_of([[9, 2, 1], [8, 3, 1]]), [[2, 1], [0]])
+  expect division.bundles() == [[2, 1], [0]]
+  division.add(Item { name: "clock", values: [1, 1] })
+  expect division.bundles() == [[2, 1, 3], [0]]
+}
+
+test "a loop in a division made by hand is traded away" {
+  expect Division.from_bundles(valuation_of([[1, 2], [2, 1]]), [[0], [1]]).bundles() == [[1], [0]]
+}
+
+test "a division that breaks a promise can't be carried on" {
+  valuation = valuation_of([[1, 1], [1, 1]])
+  expect Division.from_bundles(valuation, [[0, 1], []]) fails Unfair { viewer: 1, holder: 0 }
+  expect Division.from_bundles(valuation, [[0], [0]]) fails :given_twice(0)
+  expect "{Unfair { viewer: 1, holder: 0 }}"
+    == "recipient 1 envies recipient 0 by more than one item"
+}

@@ -18,3 +18,4 @@ pub type Report = report.Report
 pub type View = report.View
 pub type Envy = report.Envy
 pub type Division = division.Division
+pub type Unfair = division.Unfair

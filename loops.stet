@@ -32,9 +32,13 @@ pub spec fn is_loop(worths: [List<i128>], circle: [Size]) -> Bool {
     and envies(worths, circle[0], circle[circle.size - 1])
 }
 
+pub spec fn has_no_loop(worths: [List<i128>]) -> Bool {
+  every circle: List<Size> { not is_loop(worths, circle) }
+}
+
 // Envy forms no loop, and so there's someone to give the next item to.
 pub spec fn is_untangled(worths: [List<i128>]) -> Bool {
-  (every circle: List<Size> { not is_loop(worths, circle) })
+  has_no_loop(worths)
     and (worths.size == 0 or any holder in 0..worths.size { is_unenvied(worths, holder) })
 }
 

@@ -56,11 +56,15 @@ pub spec fn nobody_loses(items: [Item], before: [List<Size>], after: [List<Size>
 }
 
 // Each recipient in the circle prefers the bundle of the one before, and the first the last one's.
-pub spec fn is_envy_loop(items: [Item], bundles: [List<Size>], circle: [Size]) -> Bool {
+spec fn is_envy_loop(items: [Item], bundles: [List<Size>], circle: [Size]) -> Bool {
   circle.size > 0
     and (every member in circle { member < bundles.size })
     and every at, member in circle {
       envied = circle[if at == 0 { circle.size - 1 } else { at - 1 }]
       worth_of(items, member, bundles[envied]) > worth_of(items, member, bundles[member])
     }
+}
+
+pub spec fn has_envy_loop(items: [Item], bundles: [List<Size>]) -> Bool {
+  any circle: List<Size> { is_envy_loop(items, bundles, circle) }
 }

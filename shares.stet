@@ -4,7 +4,7 @@ must only panic explicitly
 
 import ./bundles { bundle_worth }
 import ./lemmas
-import ./loops { find_loop, is_envied, is_loop, is_square, is_unenvied, is_untangled }
+import ./loops { find_loop, has_no_loop, is_envied, is_loop, is_square, is_unenvied, is_untangled }
 import ./rules { gives_each_once, is_fair, nobody_loses, value_of, worth_of }
 import ./valuation { Item, Valuation }
 
@@ -119,13 +119,13 @@ pub fn Shares.trade_away_loops(edit self, items: ProofOnly<List<Item>>) {
   proved require @is_priced(items)
   claim @is_priced(items) and is_untangled(@worths)
   claim is_permutation(@bundles, old @bundles) and nobody_loses(items, old @bundles, @bundles)
-  claim if is_untangled(old @worths) { @bundles == old @bundles }
+  claim if has_no_loop(old @worths) { @bundles == old @bundles }
   claim terminates
 
   while find_loop(@worths) is some(circle) {
     invariant @is_priced(items)
     invariant is_permutation(@bundles, old @bundles) and nobody_loses(items, old @bundles, @bundles)
-    invariant if is_untangled(old @worths) { self == old self }
+    invariant if has_no_loop(old @worths) { self == old self }
     decreases room_to_gain(@worths)
 
     spec before = self
