@@ -2,6 +2,8 @@
 
 must only panic explicitly
 
+import unicode
+
 import ./bundles { InvalidBundles, bundle_worth, check_bundles }
 import ./rules { best_value, gives_each_once, is_fair, value_of, worth_of }
 import ./valuation { Item, Valuation }
@@ -91,4 +93,68 @@ pub fn Report.is_fair(self) -> Bool {
   claim result == is_fair(@valuation.items, @bundles)
 
   @views.all(row => row.all(view => view.envy is not :beyond(_)))
+}
+
+// Lists the bundles, then the table of worths, then each envy with the item that it comes down to.
+Report is Shown {
+  fn text(self) -> Text { [@bundles_text(), @worths_text(), @envy_text()].join("\n") }
+}
+
+fn Report.bundles_text(self) -> Text {
+  var rows = List<List<Text>>()
+  for holder, bundle in @bundles {
+    names = bundle.map(item => @valuation.items[item].name)
+    contents: Text = if bundle.is_empty() { "nothing" } else { names.join(", ") }
+    rows.push(["{@valuation.recipients[holder]} gets", contents])
+  }
+
+  unicode.format_table(rows, [])
+}
+
+fn Report.worths_text(self) -> Text {
+  var rows: List<List<Text>> = [["Bundle of"] + @valuation.recipients]
+  for viewer, row in @views {
+    rows.push(["Worth to {@valuation.recipients[viewer]}"] + row.map(view => "{view.worth}"))
+  }
+
+  unicode.format_table(rows, [unicode.Align.left] + List.filled(@views.size, unicode.Align.right))
+}
+
+fn Report.envy_text(self) -> Text {
+  var sentences = List<Text>()
+  for viewer in 0..@views.size {
+    for holder in 0..@views.size {
+      if @envy_sentence(viewer, holder) is some(sentence) { sentences.push(sentence) }
+    }
+  }
+
+  verdict: Text = if sentences.is_empty() {
+    "Fair: nobody envies anyone."
+  } else if @is_fair() {
+    "Fair: any envy comes down to one item."
+  } else {
+    "Not fair: some envy goes beyond one item."
+  }
+
+  // A table replaces control characters, so a name with a line break can't forge a line.
+  sentences.push(verdict)
+  unicode.format_table(sentences.map(sentence => [sentence]), [])
+}
+
+fn Report.envy_sentence(self, viewer: Size, holder: Size) -> Text? {
+  proved require viewer < @views.size and holder < @views.size
+
+  view = @views[viewer][holder]
+  (item, effect) = match view.envy {
+    :no_envy => return none
+    :up_to(item) => (item, "ends that")
+    :beyond(item) => (item, "doesn't end that")
+  }
+
+  best = @valuation.items[item]
+  own = @views[viewer][viewer].worth
+  names = @valuation.recipients
+  rest = view.worth - best.values[viewer]
+  "{names[viewer]} envies {names[holder]} ({view.worth} to {own}). "
+    + "Setting aside {best.name} {effect} ({rest} to {own})."
 }
