@@ -1,5 +1,8 @@
 // Shares indivisible items among recipients who value them differently, so that any envy comes down
 // to one item.
+//
+// List the recipients and items in a Valuation. Then call `Division.by_turns` or
+// `Division.by_envy_cycles` to divide them, or `Report.audit` to judge a division made by hand.
 
 pub module
 
@@ -12,10 +15,12 @@ import ./valuation
 
 pub type Item = valuation.Item
 pub type Valuation = valuation.Valuation
-pub type InvalidValues = valuation.InvalidValues
-pub type InvalidBundles = bundles.InvalidBundles
+pub type Division = division.Division
+
 pub type Report = report.Report
 pub type View = report.View
 pub type Envy = report.Envy
-pub type Division = division.Division
+
+pub type InvalidValues = valuation.InvalidValues
+pub type InvalidBundles = bundles.InvalidBundles
 pub type Unfair = division.Unfair
