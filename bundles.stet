@@ -33,32 +33,32 @@ pub fn check_bundles(valuation: Valuation, bundles: [List<Size>]) fails InvalidB
     fail :wrong_bundle_count(expected: valuation.recipients.size, found: bundles.size)
   }
 
-  var counts = List.filled(valuation.items.size, 0)
+  var is_given = List.filled(valuation.items.size, false)
   for holder, bundle in bundles {
-    invariant counts.size == valuation.items.size
+    invariant is_given.size == valuation.items.size
     invariant every earlier in bundles[..holder] {
-      every item in earlier { item < counts.size }
+      every item in earlier { item < is_given.size }
     }
 
-    invariant every item in 0..counts.size { counts[item] == times_given(bundles[..holder], item) }
+    invariant every item, given in is_given { Int(given) == times_given(bundles[..holder], item) }
 
     for at, item in bundle {
-      invariant counts.size == valuation.items.size
-      invariant every earlier in bundle[..at] { earlier < counts.size }
-      invariant every other in 0..counts.size {
-        counts[other]
+      invariant is_given.size == valuation.items.size
+      invariant every earlier in bundle[..at] { earlier < is_given.size }
+      invariant every other, given in is_given {
+        Int(given)
           == times_given(bundles[..holder], other) + bundle[..at].count(each => each == other)
       }
 
-      if item >= counts.size { fail :unknown_item(item) }
-      counts[item] += 1
+      if item >= is_given.size { fail :unknown_item(item) }
+      prove bundle.count(each => each == item) > bundle[..at].count(each => each == item)
+      prove times_given(bundles, item) >= times_given(bundles[..holder + 1], item)
+      if is_given[item] { fail :given_twice(item) }
+      is_given[item] = true
     }
   }
 
-  for item, count in counts {
-    if count == 0 { fail :given_to_nobody(item) }
-    if count > 1 { fail :given_twice(item) }
-  }
+  if is_given.find(false) is some(item) { fail :given_to_nobody(item) }
 }
 
 // What a bundle is worth to one recipient. In an i128, no list of Ints is long enough to overflow.

@@ -37,6 +37,8 @@ Unfair is Shown {
 // whole bundles whenever envy forms a loop.
 pub fn Division.by_envy_cycles(take valuation: Valuation) -> Division {
   claim result.valuation == old valuation
+  claim terminates
+  claim never panics
 
   var shares = Shares.new(valuation, List.filled(valuation.recipients.size, List<Size>()))
   for item in 0..valuation.items.size {
@@ -53,6 +55,8 @@ pub fn Division.by_envy_cycles(take valuation: Valuation) -> Division {
 // that are left.
 pub fn Division.by_turns(take valuation: Valuation) -> Division {
   claim result.valuation == old valuation
+  claim terminates
+  claim never panics
 
   // Nobody envies a later picker, so turns leave no loop to trade away.
   bundles = take_turns(valuation)
@@ -75,6 +79,9 @@ pub fn Division.from_bundles(take valuation: Valuation, take bundles: List<List<
       and nobody_loses(items, old bundles, result.bundles())
       and (has_envy_loop(items, old bundles) or result.bundles() == old bundles)
   }
+
+  claim terminates
+  claim never panics
 
   report = Report.audit(valuation, bundles)
   for viewer, row in report.views {
@@ -115,6 +122,8 @@ pub fn Division.add(edit self, take item: Item) fails InvalidValues {
   claim @valuation.recipients == old @valuation.recipients
   claim if succeeds { @valuation.items == old @valuation.items + [old item] }
   claim nobody_loses(@valuation.items, old @shares.bundles, @shares.bundles)
+  claim terminates
+  claim never panics
 
   position = @valuation.items.size
   @valuation.add(item)

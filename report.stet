@@ -52,6 +52,8 @@ pub fn Report.audit(valuation: Valuation, bundles: [List<Size>]) -> Report fails
     == (bundles.size == valuation.recipients.size
       and gives_each_once(bundles, valuation.items.size))
   claim if succeeds { result.valuation == valuation and result.bundles == bundles }
+  claim terminates
+  claim never panics
 
   check_bundles(valuation, bundles)
   report_on(valuation, bundles)
