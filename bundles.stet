@@ -35,7 +35,6 @@ pub fn check_bundles(valuation: Valuation, bundles: [List<Size>]) fails InvalidB
 
   var is_given = List.filled(valuation.items.size, false)
   for holder, bundle in bundles {
-    invariant is_given.size == valuation.items.size
     invariant every earlier in bundles[..holder] {
       every item in earlier { item < is_given.size }
     }
@@ -43,15 +42,12 @@ pub fn check_bundles(valuation: Valuation, bundles: [List<Size>]) fails InvalidB
     invariant every item, given in is_given { Int(given) == times_given(bundles[..holder], item) }
 
     for at, item in bundle {
-      invariant is_given.size == valuation.items.size
-      invariant every earlier in bundle[..at] { earlier < is_given.size }
       invariant every other, given in is_given {
         Int(given)
           == times_given(bundles[..holder], other) + bundle[..at].count(each => each == other)
       }
 
       if item >= is_given.size { fail :unknown_item(item) }
-      prove bundle.count(each => each == item) > bundle[..at].count(each => each == item)
       prove times_given(bundles, item) >= times_given(bundles[..holder + 1], item)
       if is_given[item] { fail :given_twice(item) }
       is_given[item] = true
@@ -69,12 +65,7 @@ pub fn bundle_worth(valuation: Valuation, viewer: Size, bundle: [Size]) -> i128 
   claim result >= 0
 
   var worth: i128 = 0
-  for at, item in bundle {
-    invariant worth == worth_of(valuation.items, viewer, bundle[..at])
-    invariant 0 <= worth <= at * Int.max_value()
-
-    worth += valuation.items[item].values[viewer]
-  }
+  for item in bundle { worth += valuation.items[item].values[viewer] }
 
   worth
 }

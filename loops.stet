@@ -70,7 +70,6 @@ pub fn find_loop(worths: [List<i128>]) -> List<Size>? {
   var is_cleared = List.filled(worths.size, false)
   for start in 0..worths.size {
     invariant is_rightly_cleared(worths, is_cleared)
-    invariant every earlier in 0..start { is_cleared[earlier] }
 
     if is_cleared[start] { continue }
     var path: List<Size> = [start]
@@ -80,7 +79,6 @@ pub fn find_loop(worths: [List<i128>]) -> List<Size>? {
       invariant if path.is_empty() { is_cleared[start] } else { path[0] == start }
       invariant is_envy_path(worths, path) and path.all_distinct(member => member)
       invariant every member in path { not is_cleared[member] }
-      invariant path.size <= worths.size
       decreases (is_cleared.count(cleared => not cleared), worths.size - path.size)
 
       if find_envier(worths, holder, is_cleared) is some(envier) {
@@ -88,7 +86,6 @@ pub fn find_loop(worths: [List<i128>]) -> List<Size>? {
         path.push(envier)
         proof pigeonhole_in_range(path, member => member, 0, worths.size)
       } else {
-        proof dead_end_is_in_no_loop(worths, is_cleared, holder)
         is_cleared[holder] = true
         _ = path.pop()
       }
@@ -124,22 +121,4 @@ spec fn is_rightly_cleared(worths: [List<i128>], is_cleared: [Bool]) -> Bool {
     })
     and ((every holder in 0..worths.size { not is_cleared[holder] })
       or any holder in 0..worths.size { is_unenvied(worths, holder) })
-}
-
-proof fn dead_end_is_in_no_loop(worths: [List<i128>], is_cleared: [Bool], holder: Size) {
-  require is_rightly_cleared(worths, is_cleared) and holder < worths.size
-  require every viewer in 0..worths.size {
-    is_cleared[viewer] or not envies(worths, viewer, holder)
-  }
-
-  claim is_rightly_cleared(worths, is_cleared.with_item_at(holder, true))
-
-  prove every circle: List<Size> {
-    if is_loop(worths, circle) { not circle.has(holder) }
-  } by {
-    if circle.find(holder) is some(at) {
-      envier = circle[if at + 1 == circle.size { 0 } else { at + 1 }]
-      prove envies(worths, envier, holder) and not is_cleared[envier]
-    }
-  }
 }

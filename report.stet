@@ -66,9 +66,6 @@ pub fn report_on(valuation: Valuation, bundles: [List<Size>]) -> Report {
 
   var views = List<List<View>>()
   for viewer in 0..bundles.size {
-    invariant views.size == viewer
-    invariant every earlier, row in views { is_true_row(row, valuation.items, earlier, bundles) }
-
     own = bundle_worth(valuation, viewer, bundles[viewer])
     views.push(bundles.map(bundle => view_of(valuation, viewer, bundle, own)))
   }

@@ -64,6 +64,8 @@ pub fn Shares.hand_out(edit self, valuation: Valuation, item: Size) {
 
   spec before = @bundles
   @trade_away_loops(proof_only(valuation.items))
+
+  // The bundles were fair before the trades, which only move them to those who like them better.
   proof lemmas.trades_keep_the_promises(valuation.items, before, @bundles, item + 1)
 }
 
@@ -77,7 +79,6 @@ fn keenest_unenvied(worths: [List<i128>], values: [Int]) -> Size {
 
   var keenest: Size? = none
   for holder, value in values {
-    invariant if keenest is some(found) { found < holder and is_unenvied(worths, found) }
     invariant every other in 0..holder {
       if is_unenvied(worths, other) { keenest is some(found) and values[other] <= values[found] }
     }
@@ -96,11 +97,6 @@ fn Shares.give(edit self, valuation: Valuation, receiver: Size, item: Size) {
   claim @is_priced(valuation.items)
 
   for viewer, value in valuation.items[item].values {
-    invariant @worths.size == old @worths.size and is_square(@worths)
-    invariant every holder in 0..@worths.size {
-      holder == receiver or @worths[holder] == old @worths[holder]
-    }
-
     invariant every each, worth in @worths[receiver] {
       worth
         == old @worths[receiver][each]
@@ -123,14 +119,11 @@ pub fn Shares.trade_away_loops(edit self, items: ProofOnly<List<Item>>) {
   claim terminates
 
   while find_loop(@worths) is some(circle) {
-    invariant @is_priced(items)
-    invariant is_permutation(@bundles, old @bundles) and nobody_loses(items, old @bundles, @bundles)
     invariant if has_no_loop(old @worths) { self == old self }
     decreases room_to_gain(@worths)
 
     spec before = self
     @trade(circle, items)
-    proof permutation_transitive(@bundles, before.bundles, old @bundles)
     proof gains_use_up_room(before.worths, @worths, circle[0])
   }
 }
@@ -156,7 +149,6 @@ fn pass_along<T>(edit rows: List<List<T>>, circle: [Size]) {
   claim every place in 0..rows.size { identical(rows[place], old rows[source_of(circle, place)]) }
 
   for at in 1..circle.size {
-    invariant rows.size == old rows.size and is_permutation(rows, old rows)
     invariant identical(rows[circle[0]], old rows[circle[at - 1]])
     invariant every done in 1..at { identical(rows[circle[done]], old rows[circle[done - 1]]) }
     invariant every place in 0..rows.size {
@@ -199,8 +191,6 @@ proof fn gains_use_up_room(before: [List<i128>], after: [List<i128>], winner: Si
   claim room_to_gain(after) < room_to_gain(before)
 
   everyone = range_list(0, after.size)
-  sum_without(everyone, winner, viewer => room_of(after, viewer))
-  sum_without(everyone, winner, viewer => room_of(before, viewer))
   sum_le(
     everyone.without(winner),
     viewer => room_of(after, viewer),

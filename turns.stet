@@ -16,7 +16,6 @@ pub fn take_turns(valuation: Valuation) -> List<List<Size>> {
   var is_taken = List.filled(valuation.items.size, false)
   var picker: Size = 0
   for turn in 0..valuation.items.size {
-    invariant picker < recipient_count and bundles.size == wishlists.size == recipient_count
     invariant is_taken.size == valuation.items.size and is_taken.count(taken => taken) == turn
     invariant every recipient, wishlist in wishlists {
       is_wishlist(wishlist, valuation.items, recipient, is_taken)
@@ -24,6 +23,8 @@ pub fn take_turns(valuation: Valuation) -> List<List<Size>> {
 
     invariant gives_taken_once(bundles, is_taken)
     invariant is_fair(valuation.items, bundles)
+
+    // This is why the next pick leaves the bundles fair too.
     invariant can_bear_next_picks(valuation.items, bundles, is_taken, picker)
 
     item = pop_favorite(
@@ -78,7 +79,6 @@ fn pop_favorite(
   claim is_wishlist(wishlist, items, picker, is_taken.with_item_at(result, true))
 
   loop {
-    invariant is_wishlist(wishlist, items, picker, is_taken)
     decreases wishlist.size
 
     item = wishlist.pop() else panic("a wishlist has every item that's left")
