@@ -17,3 +17,11 @@
 5. Envy is never left in a loop, where everyone in it would gain by trading.
 6. An audit passes a division made by hand exactly when it keeps rules 1 and 2.
 7. Values that make no sense are refused, and a refusal changes nothing.
+
+## Other rules that a user would notice
+- A bundle that's worth exactly as much as my own isn't envied.
+- A bundle lists its items in the order they were put in it.
+- If several items in an envied bundle are equally the best, the report names the first of them.
+- If envy forms several loops at once, they're traded one at a time, and the same input always
+  gives the same division.
+- A printed report replaces any control character in a name, so a name can't add a line to it.
