@@ -142,6 +142,8 @@ pub fn Division.bundles(self) -> [List<Size>] {
 pub fn Division.report(self) -> Report {
   claim result.valuation == @valuation and result.bundles == @bundles()
   claim result.is_fair()
+  claim terminates
+  claim never panics
 
   report_on(@valuation, @shares.bundles)
 }

@@ -90,13 +90,20 @@ fn view_of(valuation: Valuation, viewer: Size, bundle: [Size], own: i128) -> Vie
 // Whether all envy comes down to one item.
 pub fn Report.is_fair(self) -> Bool {
   claim result == is_fair(@valuation.items, @bundles)
+  claim terminates
+  claim never panics
 
   @views.all(row => row.all(view => view.envy is not :beyond(_)))
 }
 
 // Lists the bundles, then the table of worths, then each envy with the item that it comes down to.
 Report is Shown {
-  fn text(self) -> Text { [@bundles_text(), @worths_text(), @envy_text()].join("\n") }
+  fn text(self) -> Text {
+    claim terminates
+    claim never panics
+
+    [@bundles_text(), @worths_text(), @envy_text()].join("\n")
+  }
 }
 
 fn Report.bundles_text(self) -> Text {
@@ -153,6 +160,9 @@ fn Report.envy_sentence(self, viewer: Size, holder: Size) -> Text? {
   best = @valuation.items[item]
   own = @views[viewer][viewer].worth
   names = @valuation.recipients
+
+  // An envied bundle is worth more than nothing, so taking a value from it can't overflow.
+  prove view.worth > own >= 0
   rest = view.worth - best.values[viewer]
   "{names[viewer]} envies {names[holder]} ({view.worth} to {own}). "
     + "Setting aside {best.name} {effect} ({rest} to {own})."

@@ -40,6 +40,9 @@ pub fn Valuation.new(take recipients: List<Text>, take items: List<Item>) -> Val
     result.recipients == old recipients and result.items == old items
   }
 
+  claim terminates
+  claim never panics
+
   if recipients.is_empty() { fail :no_recipients }
   for position, item in items { check_values(item, position, recipients.size) }
   Valuation { recipients, items }
@@ -50,6 +53,8 @@ pub fn Valuation.add(edit self, take item: Item) fails InvalidValues {
   claim succeeds == is_well_valued(old item, @recipients.size)
   claim @recipients == old @recipients
   claim @items == if succeeds { old @items + [old item] } else { old @items }
+  claim terminates
+  claim never panics
 
   check_values(item, @items.size, @recipients.size)
   @items.push(item)
