@@ -22,6 +22,8 @@
 - A bundle that's worth exactly as much as my own isn't envied.
 - A bundle lists its items in the order they were put in it.
 - If several items in an envied bundle are equally the best, the report names the first of them.
+- If several pairs make a division unfair, the refusal names the first recipient who envies by more
+  than one item, and the first whom they envy that much.
 - If envy forms several loops at once, they're traded one at a time, and the same input always
   gives the same division.
 - A printed report replaces any control character in a name, so a name can't add a line to it.

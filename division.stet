@@ -5,7 +5,7 @@ must only panic explicitly
 import ./bundles { InvalidBundles }
 import ./lemmas
 import ./report { Report, report_on }
-import ./rules { gives_each_once, has_envy_loop, is_fair, nobody_loses }
+import ./rules { envies_beyond_one_item, gives_each_once, has_envy_loop, is_fair, nobody_loses }
 import ./shares { Shares }
 import ./turns { take_turns }
 import ./valuation { InvalidValues, Item, Valuation, is_well_valued }
@@ -24,7 +24,8 @@ pub type Division { pub readonly valuation: Valuation, shares: Shares }
 
   claim @shares.is_settled(@valuation.items, @valuation.items.size)
 
-// The recipient `viewer` prefers the bundle of `holder`, even without its best item.
+// The recipient `viewer` prefers the bundle of `holder`, even without its best item. If there are
+// several such pairs, it's the one with the first viewer, and then the first holder.
 pub data Unfair { viewer: Size, holder: Size }
 
 Unfair is Shown {
@@ -78,6 +79,24 @@ pub fn Division.from_bundles(take valuation: Valuation, take bundles: List<List<
       and is_permutation(result.bundles(), old bundles)
       and nobody_loses(items, old bundles, result.bundles())
       and (has_envy_loop(items, old bundles) or result.bundles() == old bundles)
+  }
+
+  // An Unfair refusal is only for bundles that give each item once. It names the first recipient
+  // who envies by more than one item, and the first whom they envy that much.
+  claim (fails Unfair { .. })
+    == (old bundles.size == old valuation.recipients.size
+      and gives_each_once(old bundles, items.size)
+      and not is_fair(items, old bundles))
+  claim if fails Unfair { viewer, holder } {
+    envies_beyond_one_item(items, old bundles, viewer, holder)
+      and (every earlier in 0..holder {
+        not envies_beyond_one_item(items, old bundles, viewer, earlier)
+      })
+      and every earlier in 0..viewer {
+        every other in 0..old bundles.size {
+          not envies_beyond_one_item(items, old bundles, earlier, other)
+        }
+      }
   }
 
   claim terminates

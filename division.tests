@@ -68,3 +68,18 @@ test "a division that breaks a promise can't be carried on" {
   expect "{Unfair { viewer: 1, holder: 0 }}"
     == "recipient 1 envies recipient 0 by more than one item"
 }
+
+test "a refusal passes over envy that one item ends, and names the first pair that's worse" {
+  // Recipient 0 envies 1 by one item, and 2 and 3 by more. Recipient 1 envies 0 by more too.
+  valuation = valuation_of([
+    [1, 0, 9, 2, 2, 5, 5],
+    [9, 9, 0, 0, 0, 0, 0],
+    [0, 0, 0, 1, 1, 0, 0],
+    [0, 0, 0, 0, 0, 1, 1],
+  ])
+
+  expect Division.from_bundles(valuation, [[0, 1], [2], [3, 4], [5, 6]]) fails Unfair {
+    viewer: 0,
+    holder: 2,
+  }
+}

@@ -1,9 +1,18 @@
 // Why each step of a division keeps the promises in rules.stet. Nothing here is compiled.
 
 import ./rules {
-  best_value, gives_each_once, is_fair, nobody_loses, times_given, value_of, worth_of,
+  best_value, envies_beyond_one_item, gives_each_once, is_fair, nobody_loses, times_given, value_of,
+  worth_of,
 }
-import ./valuation { Item }
+import ./valuation { Item, is_well_valued }
+
+// Checks the definition of fairness against another, which never works out a best item.
+pub proof fn fair_means_one_item_ends_any_envy(items: [Item], bundles: [List<Size>]) {
+  require every item in items { is_well_valued(item, bundles.size) }
+  claim is_fair(items, bundles) == every viewer in 0..bundles.size {
+    every holder in 0..bundles.size { not envies_beyond_one_item(items, bundles, viewer, holder) }
+  }
+}
 
 pub proof fn worth_fits(items: [Item], viewer: Int, bundle: [Size]) {
   require every item in bundle { 0 <= value_of(items, viewer, item) <= Int.max_value() }

@@ -48,6 +48,22 @@ pub spec fn is_fair(items: [Item], bundles: [List<Size>]) -> Bool {
   }
 }
 
+// The viewer prefers the holder's bundle to their own, whichever one of its items is set aside.
+pub spec fn envies_beyond_one_item(
+  items: [Item],
+  bundles: [List<Size>],
+  viewer: Int,
+  holder: Int,
+) -> Bool {
+  0 <= viewer < bundles.size
+    and 0 <= holder < bundles.size
+    and worth_of(items, viewer, bundles[holder]) > worth_of(items, viewer, bundles[viewer])
+    and every item in bundles[holder] {
+      worth_of(items, viewer, bundles[holder]) - value_of(items, viewer, item)
+        > worth_of(items, viewer, bundles[viewer])
+    }
+}
+
 // By their own values, everyone's bundle is worth at least as much as the one they had before.
 pub spec fn nobody_loses(items: [Item], before: [List<Size>], after: [List<Size>]) -> Bool {
   before.size == after.size and every viewer in 0..after.size {

@@ -1,7 +1,7 @@
 // Compares the package, as a user imports it, with a slow reading of the spec that shares no code
 // with it. Here `rows[recipient][item]` is a value.
 
-import envyfree { Division, Envy, Item, Report, Valuation }
+import envyfree { Division, Envy, Item, Report, Unfair, Valuation }
 import random
 
 import ../helpers { valuation_of }
@@ -28,11 +28,16 @@ fn plain_envy(rows: Rows, bundles: Bundles, viewer: Int, holder: Int) -> Envy {
 
 fn everyone(rows: Rows) -> List<Int> { List.filled_by(rows.size, recipient => recipient) }
 
-fn plain_is_fair(rows: Rows, bundles: Bundles) -> Bool {
-  everyone(rows).all(viewer => {
-    everyone(rows).all(holder => plain_envy(rows, bundles, viewer, holder) is not :beyond(_))
+// Lists each viewer and holder whose envy outlasts every item, by viewer and then by holder.
+fn unfair_pairs(rows: Rows, bundles: Bundles) -> List<(Int, Int)> {
+  everyone(rows).flat_map(viewer => {
+    everyone(rows)
+      .filter(holder => plain_envy(rows, bundles, viewer, holder) is :beyond(_))
+      .map(holder => (viewer, holder))
   })
 }
+
+fn plain_is_fair(rows: Rows, bundles: Bundles) -> Bool { unfair_pairs(rows, bundles).is_empty() }
 
 // Keeps dropping whoever envies none of the rest. Only a loop can leave anyone in.
 fn has_loop(rows: Rows, bundles: Bundles) -> Bool {
@@ -161,7 +166,8 @@ test "an audit follows the spec on any division, and only a fair one can be carr
     expect_promises(rows, division)
     _ = add_the_rest(rows, edit division)
   } else {
-    expect Division.from_bundles(valuation, bundles) fails envyfree.Unfair { .. }
+    expect Division.from_bundles(valuation, bundles) fails Unfair { viewer, holder }
+      and (viewer, holder) == unfair_pairs(rows, bundles)[0]
   }
 }
 
