@@ -23,11 +23,28 @@ InvalidBundles is Shown {
   }
 }
 
+// What the refusal says of these bundles is true.
+pub spec fn is_fault_in_bundles(
+  fault: InvalidBundles,
+  valuation: Valuation,
+  bundles: [List<Size>],
+) -> Bool {
+  match fault {
+    :wrong_bundle_count(expected, found) =>
+      expected == valuation.recipients.size and found == bundles.size and found != expected
+    :unknown_item(item) => item >= valuation.items.size
+      and any bundle in bundles { bundle.has(item) }
+    :given_to_nobody(item) => item < valuation.items.size and times_given(bundles, item) == 0
+    :given_twice(item) => item < valuation.items.size and times_given(bundles, item) > 1
+  }
+}
+
 // Fails unless there's a bundle for each recipient, and every item is in exactly one of them.
 pub fn check_bundles(valuation: Valuation, bundles: [List<Size>]) fails InvalidBundles {
   claim succeeds
     == (bundles.size == valuation.recipients.size
       and gives_each_once(bundles, valuation.items.size))
+  claim if fails fault { is_fault_in_bundles(fault, valuation, bundles) }
 
   if bundles.size != valuation.recipients.size {
     fail :wrong_bundle_count(expected: valuation.recipients.size, found: bundles.size)

@@ -2,13 +2,13 @@
 
 must only panic explicitly
 
-import ./bundles { InvalidBundles }
+import ./bundles { InvalidBundles, is_fault_in_bundles }
 import ./lemmas
 import ./report { Report, report_on }
 import ./rules { envies_beyond_one_item, gives_each_once, has_envy_loop, is_fair, nobody_loses }
 import ./shares { Shares }
 import ./turns { take_turns }
-import ./valuation { InvalidValues, Item, Valuation, is_well_valued }
+import ./valuation { InvalidValues, Item, Valuation, is_fault_in_item, is_well_valued }
 
 pub type Division { pub readonly valuation: Valuation, shares: Shares }
   claim @shares.bundles.size == @valuation.recipients.size
@@ -81,6 +81,8 @@ pub fn Division.from_bundles(take valuation: Valuation, take bundles: List<List<
       and (has_envy_loop(items, old bundles) or result.bundles() == old bundles)
   }
 
+  claim if fails InvalidBundles(fault) { is_fault_in_bundles(fault, old valuation, old bundles) }
+
   // An Unfair refusal is only for bundles that give each item once. It names the first recipient
   // who envies by more than one item, and the first whom they envy that much.
   claim (fails Unfair { .. })
@@ -138,6 +140,10 @@ fn settle(take valuation: Valuation, take bundles: List<List<Size>>) -> Division
 pub fn Division.add(edit self, take item: Item) fails InvalidValues {
   claim succeeds == is_well_valued(old item, @valuation.recipients.size)
   claim if fails { self == old self }
+  claim if fails fault {
+    is_fault_in_item(fault, old item, @valuation.items.size, @valuation.recipients.size)
+  }
+
   claim @valuation.recipients == old @valuation.recipients
   claim if succeeds { @valuation.items == old @valuation.items + [old item] }
   claim nobody_loses(@valuation.items, old @shares.bundles, @shares.bundles)

@@ -4,7 +4,7 @@ must only panic explicitly
 
 import unicode
 
-import ./bundles { InvalidBundles, bundle_worth, check_bundles }
+import ./bundles { InvalidBundles, bundle_worth, check_bundles, is_fault_in_bundles }
 import ./rules { best_value, gives_each_once, is_fair, value_of, worth_of }
 import ./valuation { Item, Valuation }
 
@@ -52,6 +52,7 @@ pub fn Report.audit(valuation: Valuation, bundles: [List<Size>]) -> Report fails
     == (bundles.size == valuation.recipients.size
       and gives_each_once(bundles, valuation.items.size))
   claim if succeeds { result.valuation == valuation and result.bundles == bundles }
+  claim if fails fault { is_fault_in_bundles(fault, valuation, bundles) }
   claim terminates
   claim never panics
 

@@ -31,6 +31,24 @@ pub spec fn is_well_valued(item: Item, recipient_count: Int) -> Bool {
   item.values.size == recipient_count and every value in item.values { value >= 0 }
 }
 
+// What the refusal says of the item, whose place in the list is `position`, is true.
+pub spec fn is_fault_in_item(
+  fault: InvalidValues,
+  item: Item,
+  position: Int,
+  recipient_count: Int,
+) -> Bool {
+  match fault {
+    :no_recipients => false
+    :wrong_count(named, expected, found) => named == position
+      and expected == recipient_count
+      and found == item.values.size
+      and found != expected
+    :negative(named, recipient) =>
+      named == position and recipient < item.values.size and item.values[recipient] < 0
+  }
+}
+
 pub fn Valuation.new(take recipients: List<Text>, take items: List<Item>) -> Valuation
     fails InvalidValues {
   claim succeeds
@@ -38,6 +56,16 @@ pub fn Valuation.new(take recipients: List<Text>, take items: List<Item>) -> Val
       and every item in old items { is_well_valued(item, old recipients.size) })
   claim if succeeds {
     result.recipients == old recipients and result.items == old items
+  }
+
+  claim if fails fault {
+    if old recipients.is_empty() {
+      fault == :no_recipients
+    } else {
+      any position, item in old items {
+        is_fault_in_item(fault, item, position, old recipients.size)
+      }
+    }
   }
 
   claim terminates
@@ -51,6 +79,10 @@ pub fn Valuation.new(take recipients: List<Text>, take items: List<Item>) -> Val
 // Lists one more item, after the others.
 pub fn Valuation.add(edit self, take item: Item) fails InvalidValues {
   claim succeeds == is_well_valued(old item, @recipients.size)
+  claim if fails fault {
+    is_fault_in_item(fault, old item, @items.size, @recipients.size)
+  }
+
   claim @recipients == old @recipients
   claim @items == if succeeds { old @items + [old item] } else { old @items }
   claim terminates
@@ -62,6 +94,7 @@ pub fn Valuation.add(edit self, take item: Item) fails InvalidValues {
 
 fn check_values(item: Item, position: Size, recipient_count: Size) fails InvalidValues {
   claim succeeds == is_well_valued(item, recipient_count)
+  claim if fails fault { is_fault_in_item(fault, item, position, recipient_count) }
 
   if item.values.size != recipient_count {
     fail :wrong_count(item: position, expected: recipient_count, found: item.values.size)
