@@ -5,7 +5,9 @@ must only panic explicitly
 import ./bundles { InvalidBundles, is_fault_in_bundles }
 import ./lemmas
 import ./report { Report, report_on }
-import ./rules { envies_beyond_one_item, gives_each_once, has_envy_loop, is_fair, nobody_loses }
+import ./rules {
+  envies_beyond_one_item, gives_each_once, has_envy_loop, is_fair, is_traded, nobody_loses,
+}
 import ./shares { Shares }
 import ./turns { take_turns }
 import ./valuation { InvalidValues, Item, Valuation, is_fault_in_item, is_well_valued }
@@ -76,9 +78,8 @@ pub fn Division.from_bundles(take valuation: Valuation, take bundles: List<List<
       and is_fair(items, old bundles))
   claim if succeeds {
     result.valuation == old valuation
-      and is_permutation(result.bundles(), old bundles)
+      and is_traded(items, old bundles, result.bundles())
       and nobody_loses(items, old bundles, result.bundles())
-      and (has_envy_loop(items, old bundles) or result.bundles() == old bundles)
   }
 
   claim if fails InvalidBundles(fault) { is_fault_in_bundles(fault, old valuation, old bundles) }
@@ -120,9 +121,8 @@ fn settle(take valuation: Valuation, take bundles: List<List<Size>>) -> Division
   proved require gives_each_once(bundles, valuation.items.size)
     and is_fair(valuation.items, bundles)
   claim result.valuation == old valuation
-  claim is_permutation(result.shares.bundles, old bundles)
+  claim is_traded(result.valuation.items, old bundles, result.shares.bundles)
   claim nobody_loses(result.valuation.items, old bundles, result.shares.bundles)
-  claim has_envy_loop(result.valuation.items, old bundles) or result.shares.bundles == old bundles
 
   var shares = Shares.new(valuation, bundles)
   shares.trade_away_loops(proof_only(valuation.items))

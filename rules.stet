@@ -84,3 +84,19 @@ spec fn is_envy_loop(items: [Item], bundles: [List<Size>], circle: [Size]) -> Bo
 pub spec fn has_envy_loop(items: [Item], bundles: [List<Size>]) -> Bool {
   any circle: List<Size> { is_envy_loop(items, bundles, circle) }
 }
+
+// Bundles have only changed hands whole, and only if envy formed a loop. Whoever holds another
+// bundle than before had envied it.
+pub spec fn is_traded(items: [Item], before: [List<Size>], after: [List<Size>]) -> Bool {
+  is_permutation(after, before)
+    and keeps_or_gains(items, before, after)
+    and (has_envy_loop(items, before) or after == before)
+}
+
+// Everyone has the bundle they had before, or one that they like better.
+pub spec fn keeps_or_gains(items: [Item], before: [List<Size>], after: [List<Size>]) -> Bool {
+  before.size == after.size and every viewer in 0..after.size {
+    after[viewer] == before[viewer]
+      or worth_of(items, viewer, after[viewer]) > worth_of(items, viewer, before[viewer])
+  }
+}

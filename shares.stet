@@ -4,8 +4,11 @@ must only panic explicitly
 
 import ./bundles { bundle_worth }
 import ./lemmas
-import ./loops { find_loop, has_no_loop, is_envied, is_loop, is_square, is_unenvied, is_untangled }
-import ./rules { gives_each_once, is_fair, nobody_loses, value_of, worth_of }
+import ./loops { find_loop, is_envied, is_loop, is_square, is_unenvied, is_untangled }
+import ./rules {
+  gives_each_once, has_envy_loop, is_fair, is_traded, keeps_or_gains, nobody_loses, value_of,
+  worth_of,
+}
 import ./valuation { Item, Valuation }
 
 // `worths[holder][viewer]` is what `bundles[holder]` is worth to the recipient `viewer`. It's kept
@@ -114,12 +117,13 @@ fn Shares.give(edit self, valuation: Valuation, receiver: Size, item: Size) {
 pub fn Shares.trade_away_loops(edit self, items: ProofOnly<List<Item>>) {
   proved require @is_priced(items)
   claim @is_priced(items) and is_untangled(@worths)
-  claim is_permutation(@bundles, old @bundles) and nobody_loses(items, old @bundles, @bundles)
-  claim if has_no_loop(old @worths) { @bundles == old @bundles }
+  claim is_traded(items, old @bundles, @bundles) and nobody_loses(items, old @bundles, @bundles)
   claim terminates
 
   while find_loop(@worths) is some(circle) {
-    invariant if has_no_loop(old @worths) { self == old self }
+    invariant has_envy_loop(items, old @bundles) or self == old self
+    invariant is_permutation(@bundles, old @bundles)
+      and keeps_or_gains(items, old @bundles, @bundles)
     decreases room_to_gain(@worths)
 
     spec before = self
@@ -133,7 +137,7 @@ fn Shares.trade(edit self, circle: [Size], items: ProofOnly<List<Item>>) {
   proved require @is_priced(items)
   proved require is_loop(@worths, circle) and circle.all_distinct(member => member)
   claim @is_priced(items) and is_permutation(@bundles, old @bundles)
-  claim @bundles.size == old @bundles.size
+  claim @bundles.size == old @bundles.size and keeps_or_gains(items, old @bundles, @bundles)
   claim every viewer in 0..@worths.size { @worths[viewer][viewer] >= old @worths[viewer][viewer] }
   claim @worths[circle[0]][circle[0]] > old @worths[circle[0]][circle[0]]
 
