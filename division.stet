@@ -6,7 +6,8 @@ import ./bundles { InvalidBundles, is_fault_in_bundles }
 import ./lemmas
 import ./report { Report, report_on }
 import ./rules {
-  envies_beyond_one_item, gives_each_once, has_envy_loop, is_fair, is_traded, nobody_loses,
+  envies_beyond_one_item, gives_each_once, has_envy_loop, is_fair, is_handed_out, is_traded,
+  nobody_loses,
 }
 import ./shares { Shares }
 import ./turns { take_turns }
@@ -146,7 +147,19 @@ pub fn Division.add(edit self, take item: Item) fails InvalidValues {
 
   claim @valuation.recipients == old @valuation.recipients
   claim if succeeds { @valuation.items == old @valuation.items + [old item] }
+
+  // The item goes to someone whom nobody envied. The bundles stay whole, and only a loop moves
+  // them.
+  claim if succeeds {
+    is_handed_out(@valuation.items, old @shares.bundles, old @valuation.items.size, @shares.bundles)
+  }
+
+  // Nobody is worse off, and no two items that were together are parted.
   claim nobody_loses(@valuation.items, old @shares.bundles, @shares.bundles)
+  claim every earlier in old @shares.bundles {
+    any bundle in @shares.bundles { earlier.is_prefix_of(bundle) }
+  }
+
   claim terminates
   claim never panics
 
@@ -158,7 +171,7 @@ pub fn Division.add(edit self, take item: Item) fails InvalidValues {
 
 // Has a bundle for each recipient, which lists the positions of their items.
 pub fn Division.bundles(self) -> [List<Size>] {
-  claim result.size == @valuation.recipients.size
+  claim result == @shares.bundles and result.size == @valuation.recipients.size
   claim gives_each_once(result, @valuation.items.size) and is_fair(@valuation.items, result)
 
   @shares.bundles

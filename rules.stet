@@ -100,3 +100,38 @@ pub spec fn keeps_or_gains(items: [Item], before: [List<Size>], after: [List<Siz
       or worth_of(items, viewer, after[viewer]) > worth_of(items, viewer, before[viewer])
   }
 }
+
+pub spec fn nobody_envies(items: [Item], bundles: [List<Size>], holder: Int) -> Bool {
+  0 <= holder < bundles.size and every viewer in 0..bundles.size {
+    worth_of(items, viewer, bundles[holder]) <= worth_of(items, viewer, bundles[viewer])
+  }
+}
+
+// Nobody envies the receiver, and of all such recipients they're the first who values the item
+// most.
+pub spec fn is_next_receiver(
+  items: [Item],
+  bundles: [List<Size>],
+  item: Int,
+  receiver: Int,
+) -> Bool {
+  nobody_envies(items, bundles, receiver) and every other in 0..bundles.size {
+    if nobody_envies(items, bundles, other) {
+      value_of(items, other, item) < value_of(items, receiver, item)
+        or (value_of(items, other, item) == value_of(items, receiver, item) and receiver <= other)
+    }
+  }
+}
+
+// The item was put at the end of the next receiver's bundle, and after that there were only trades.
+pub spec fn is_handed_out(
+  items: [Item],
+  before: [List<Size>],
+  item: Size,
+  after: [List<Size>],
+) -> Bool {
+  any receiver in 0..before.size {
+    is_next_receiver(items, before, item, receiver)
+      and is_traded(items, before.with_item_at(receiver, before[receiver] + [item]), after)
+  }
+}

@@ -6,8 +6,8 @@ import ./bundles { bundle_worth }
 import ./lemmas
 import ./loops { find_loop, is_envied, is_loop, is_square, is_unenvied, is_untangled }
 import ./rules {
-  gives_each_once, has_envy_loop, is_fair, is_traded, keeps_or_gains, nobody_loses, value_of,
-  worth_of,
+  gives_each_once, has_envy_loop, is_fair, is_handed_out, is_next_receiver, is_traded,
+  keeps_or_gains, nobody_loses, value_of, worth_of,
 }
 import ./valuation { Item, Valuation }
 
@@ -58,9 +58,11 @@ pub fn Shares.hand_out(edit self, valuation: Valuation, item: Size) {
   proved require @bundles.size == valuation.recipients.size and item < valuation.items.size
   proved require @is_settled(valuation.items, item)
   claim @is_settled(valuation.items, item + 1)
+  claim is_handed_out(valuation.items, old @bundles, item, @bundles)
   claim nobody_loses(valuation.items, old @bundles, @bundles)
 
   receiver = keenest_unenvied(@worths, valuation.items[item].values)
+  prove is_next_receiver(valuation.items, @bundles, item, receiver)
   proof lemmas.giving_to_the_unenvied_is_fair(valuation.items, @bundles, receiver, item)
   proof lemmas.giving_the_next_item_keeps_each_once(@bundles, receiver, item)
   @give(valuation, receiver, item)
@@ -80,10 +82,20 @@ fn keenest_unenvied(worths: [List<i128>], values: [Int]) -> Size {
     if is_unenvied(worths, other) { values[other] <= values[result] }
   }
 
+  claim every earlier in 0..result {
+    if is_unenvied(worths, earlier) { values[earlier] < values[result] }
+  }
+
   var keenest: Size? = none
   for holder, value in values {
     invariant every other in 0..holder {
       if is_unenvied(worths, other) { keenest is some(found) and values[other] <= values[found] }
+    }
+
+    invariant if keenest is some(found) {
+      every earlier in 0..found {
+        if is_unenvied(worths, earlier) { values[earlier] < values[found] }
+      }
     }
 
     if keenest is some(found) and values[found] >= value { continue }
