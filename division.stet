@@ -6,8 +6,8 @@ import ./bundles { InvalidBundles, is_fault_in_bundles }
 import ./lemmas
 import ./report { Report, report_on }
 import ./rules {
-  envies_beyond_one_item, gives_each_once, has_envy_loop, is_fair, is_handed_out, is_traded,
-  nobody_loses,
+  envies_beyond_one_item, gives_each_once, has_envy_loop, is_by_envy_cycles, is_fair, is_handed_out,
+  is_traded, nobody_loses,
 }
 import ./shares { Shares }
 import ./turns { take_turns }
@@ -41,6 +41,7 @@ Unfair is Shown {
 // whole bundles whenever envy forms a loop.
 pub fn Division.by_envy_cycles(take valuation: Valuation) -> Division {
   claim result.valuation == old valuation
+  claim is_by_envy_cycles(old valuation.items, result.bundles(), old valuation.items.size)
   claim terminates
   claim never panics
 
@@ -48,6 +49,7 @@ pub fn Division.by_envy_cycles(take valuation: Valuation) -> Division {
   for item in 0..valuation.items.size {
     invariant shares.bundles.size == valuation.recipients.size
     invariant shares.is_settled(valuation.items, item)
+    invariant is_by_envy_cycles(valuation.items, shares.bundles, item)
 
     shares.hand_out(valuation, item)
   }

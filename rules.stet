@@ -135,3 +135,14 @@ pub spec fn is_handed_out(
       and is_traded(items, before.with_item_at(receiver, before[receiver] + [item]), after)
   }
 }
+
+// The bundles began empty, and the first `count` items were handed out one at a time, in order.
+pub spec fn is_by_envy_cycles(items: [Item], bundles: [List<Size>], count: Size) -> Bool {
+  if count == 0 {
+    return every bundle in bundles { bundle.is_empty() }
+  }
+
+  any before: List<List<Size>> {
+    is_by_envy_cycles(items, before, count - 1) and is_handed_out(items, before, count - 1, bundles)
+  }
+}
