@@ -5,10 +5,11 @@ must only panic explicitly
 import unicode
 
 import ./bundles { InvalidBundles, bundle_worth, check_bundles, is_fault_in_bundles }
-import ./rules { best_value, gives_each_once, is_fair, value_of, worth_of }
+import ./rules { best_item, best_value, gives_each_once, is_fair, worth_of }
 import ./valuation { Item, Valuation }
 
-// The item in a case is the one that the viewer values most in the envied bundle.
+// The item in a case is the one that the viewer values most in the envied bundle, or the first of
+// them if there's a tie.
 pub type Envy =
   | no_envy
   | up_to(item: Size)   // The envy ends once this item is set aside.
@@ -39,10 +40,8 @@ spec fn is_true_view(view: View, items: [Item], viewer: Int, bundle: [Size], own
   best = best_value(items, viewer, bundle)
   view.worth == worth and match view.envy {
     :no_envy => worth <= own
-    :up_to(item) =>
-      bundle.has(item) and value_of(items, viewer, item) == best and worth - best <= own < worth
-    :beyond(item) =>
-      bundle.has(item) and value_of(items, viewer, item) == best and own < worth - best
+    :up_to(item) => best_item(items, viewer, bundle) == item and worth - best <= own < worth
+    :beyond(item) => best_item(items, viewer, bundle) == item and own < worth - best
   }
 }
 

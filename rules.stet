@@ -38,6 +38,14 @@ pub spec fn best_value(items: [Item], viewer: Int, bundle: [Size]) -> Int {
   max(best_value(items, viewer, bundle[..bundle.size - 1]), value_of(items, viewer, last))
 }
 
+// The first item in a bundle that has that value.
+pub spec fn best_item(items: [Item], viewer: Int, bundle: [Size]) -> Size? {
+  at = try bundle.find_where(
+    item => value_of(items, viewer, item) == best_value(items, viewer, bundle)
+  )
+  bundle[at]
+}
+
 // By their own values, nobody prefers another's bundle once its best item is set aside.
 pub spec fn is_fair(items: [Item], bundles: [List<Size>]) -> Bool {
   every viewer in 0..bundles.size {
