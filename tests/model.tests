@@ -6,17 +6,17 @@ import random
 
 import ../helpers { valuation_of }
 
-type Rows = List<List<Int>>
-type Bundles = List<List<Size>>
+pub type Rows = List<List<Int>>
+pub type Bundles = List<List<Size>>
 
-fn worth(values: [Int], bundle: [Size]) -> Int { bundle.sum(item => values[item]) }
+pub fn worth(values: [Int], bundle: [Size]) -> Int { bundle.sum(item => values[item]) }
 
 fn envies(rows: Rows, bundles: Bundles, viewer: Int, holder: Int) -> Bool {
   worth(rows[viewer], bundles[holder]) > worth(rows[viewer], bundles[viewer])
 }
 
 // Tries setting aside each item, and prefers the one that leaves the least.
-fn plain_envy(rows: Rows, bundles: Bundles, viewer: Int, holder: Int) -> Envy {
+pub fn plain_envy(rows: Rows, bundles: Bundles, viewer: Int, holder: Int) -> Envy {
   if not envies(rows, bundles, viewer, holder) { return :no_envy }
   values = rows[viewer]
   envied = bundles[holder]
@@ -125,11 +125,18 @@ fn expect_both_methods(rows: Rows, picked: Int) -> Int {
 }
 
 // A low ceiling makes many ties and zeros.
-fn random_rows(edit rng: random.Rng) -> Rows {
+pub fn random_rows(edit rng: random.Rng) -> Rows {
   recipients = 1 + rng.below(7)
   items = rng.below(20)
   ceiling = [2, 4, 100, 1_000_000][rng.below(4)]
   List.filled_by(recipients, _ => List.filled_by(items, _ => Int(rng.below(ceiling))))
+}
+
+pub fn random_bundles(edit rng: random.Rng, recipients: Size, items: Size) -> Bundles {
+  var bundles = List.filled(recipients, List<Size>())
+  for item in reverse 0..items { bundles[rng.below(recipients)].push(Size(item)) }
+
+  bundles
 }
 
 test "both methods follow the spec on random values" (seed: u64) {
@@ -155,8 +162,7 @@ test "an audit follows the spec on any division, and only a fair one can be carr
   var rng = random.new(seed)
   rows = random_rows(edit rng)
   count = rng.below(rows[0].size + 1)
-  var bundles = List.filled(rows.size, List<Size>())
-  for item in reverse 0..count { bundles[rng.below(rows.size)].push(Size(item)) }
+  bundles = random_bundles(edit rng, rows.size, count)
 
   valuation = valuation_of(first_items(rows, count))
   expect_true_report(rows, Report.audit(valuation, bundles))
