@@ -7,6 +7,7 @@ import unicode
 import ./bundles { InvalidBundles, bundle_worth, check_bundles, is_fault_in_bundles }
 import ./rules { best_item, best_value, gives_each_once, is_fair, worth_of }
 import ./valuation { Item, Valuation }
+import ./wording { is_true_list, is_true_table }
 
 // The item in a case is the one that the viewer values most in the envied bundle, or the first of
 // them if there's a tie.
@@ -102,11 +103,18 @@ Report is Shown {
     claim terminates
     claim never panics
 
-    [@bundles_text(), @worths_text(), @envy_text()].join("\n")
+    alignments = [unicode.Align.left] + List.filled(@views.size, unicode.Align.right)
+    [
+      unicode.format_table(@bundle_rows(), []),
+      unicode.format_table(@worth_rows(), alignments),
+      @envy_text(),
+    ].join("\n")
   }
 }
 
-fn Report.bundles_text(self) -> Text {
+fn Report.bundle_rows(self) -> List<List<Text>> {
+  claim is_true_list(result, @valuation, @bundles)
+
   var rows = List<List<Text>>()
   for holder, bundle in @bundles {
     names = bundle.map(item => @valuation.items[item].name)
@@ -114,16 +122,18 @@ fn Report.bundles_text(self) -> Text {
     rows.push(["{@valuation.recipients[holder]} gets", contents])
   }
 
-  unicode.format_table(rows, [])
+  rows
 }
 
-fn Report.worths_text(self) -> Text {
+fn Report.worth_rows(self) -> List<List<Text>> {
+  claim is_true_table(result, @valuation, @bundles)
+
   var rows: List<List<Text>> = [["Bundle of"] + @valuation.recipients]
   for viewer, row in @views {
     rows.push(["Worth to {@valuation.recipients[viewer]}"] + row.map(view => "{view.worth}"))
   }
 
-  unicode.format_table(rows, [unicode.Align.left] + List.filled(@views.size, unicode.Align.right))
+  rows
 }
 
 fn Report.envy_text(self) -> Text {
