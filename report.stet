@@ -7,7 +7,9 @@ import unicode
 import ./bundles { InvalidBundles, bundle_worth, check_bundles, is_fault_in_bundles }
 import ./rules { best_item, best_value, gives_each_once, is_fair, worth_of }
 import ./valuation { Item, Valuation }
-import ./wording { is_true_list, is_true_table }
+import ./wording {
+  envy_lines_of, is_true_list, is_true_table, sentence_of, sentences_about, sentences_before,
+}
 
 // The item in a case is the one that the viewer values most in the envied bundle, or the first of
 // them if there's a tie.
@@ -107,7 +109,8 @@ Report is Shown {
     [
       unicode.format_table(@bundle_rows(), []),
       unicode.format_table(@worth_rows(), alignments),
-      @envy_text(),
+      // A table replaces control characters, so a name with a line break can't forge a line.
+      unicode.format_table(@envy_lines().map(line => [line]), []),
     ].join("\n")
   }
 }
@@ -136,10 +139,25 @@ fn Report.worth_rows(self) -> List<List<Text>> {
   rows
 }
 
-fn Report.envy_text(self) -> Text {
+fn Report.envy_lines(self) -> List<Text> {
+  claim result == envy_lines_of(@valuation, @bundles)
+
   var sentences = List<Text>()
   for viewer in 0..@views.size {
+    invariant sentences == sentences_before(@valuation, @bundles, viewer)
+    invariant sentences.is_empty() == every row in @views[..viewer] {
+      every view in row { view.envy is :no_envy }
+    }
+
     for holder in 0..@views.size {
+      invariant sentences
+        == sentences_before(@valuation, @bundles, viewer)
+          + sentences_about(@valuation, @bundles, viewer, holder)
+      invariant sentences.is_empty()
+        == ((every row in @views[..viewer] {
+          every view in row { view.envy is :no_envy }
+        }) and every view in @views[viewer][..holder] { view.envy is :no_envy })
+
       if @envy_sentence(viewer, holder) is some(sentence) { sentences.push(sentence) }
     }
   }
@@ -152,13 +170,14 @@ fn Report.envy_text(self) -> Text {
     "Not fair: some envy goes beyond one item."
   }
 
-  // A table replaces control characters, so a name with a line break can't forge a line.
   sentences.push(verdict)
-  unicode.format_table(sentences.map(sentence => [sentence]), [])
+  sentences
 }
 
 fn Report.envy_sentence(self, viewer: Size, holder: Size) -> Text? {
   proved require viewer < @views.size and holder < @views.size
+  claim result == sentence_of(@valuation, @bundles, viewer, holder)
+  claim (result is none) == (@views[viewer][holder].envy is :no_envy)
 
   view = @views[viewer][holder]
   (item, effect) = match view.envy {

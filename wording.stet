@@ -1,8 +1,8 @@
 // What a printed report has to say, before it's laid out in columns. Like rules.stet, this is never
 // compiled. It works from the values and the bundles, and never reads a report's table.
 
-import ./rules { worth_of }
-import ./valuation { Valuation }
+import ./rules { best_item, is_fair, nobody_envies, value_of, worth_of }
+import ./valuation { Item, Valuation }
 
 spec fn recipient_name(valuation: Valuation, recipient: Int) -> [u8] {
   if 0 <= recipient < valuation.recipients.size { valuation.recipients[recipient] } else { [] }
@@ -38,4 +38,68 @@ pub spec fn is_true_table(rows: [List<Text>], valuation: Valuation, bundles: [Li
           row[holder + 1] == signed_decimal(worth_of(valuation.items, viewer, bundle))
         }
     }
+}
+
+// Each envy has a sentence, by viewer and then by holder, and the last line is the verdict.
+pub spec fn envy_lines_of(valuation: Valuation, bundles: [List<Size>]) -> List<List<u8>> {
+  sentences_before(valuation, bundles, bundles.size) + [verdict_of(valuation.items, bundles)]
+}
+
+// The sentences about the first `count` viewers.
+pub spec fn sentences_before(
+  valuation: Valuation,
+  bundles: [List<Size>],
+  count: Int,
+) -> List<List<u8>> {
+  range_list(0, count).flat_map(viewer => sentences_about(valuation, bundles, viewer, bundles.size))
+}
+
+// The sentences about this viewer's envy of the first `count` holders.
+pub spec fn sentences_about(
+  valuation: Valuation,
+  bundles: [List<Size>],
+  viewer: Int,
+  count: Int,
+) -> List<List<u8>> {
+  range_list(0, count).filter_map(holder => sentence_of(valuation, bundles, viewer, holder))
+}
+
+pub spec fn sentence_of(
+  valuation: Valuation,
+  bundles: [List<Size>],
+  viewer: Int,
+  holder: Int,
+) -> List<u8>? {
+  items = valuation.items
+  bundle = try bundles.get(holder)
+  worth = worth_of(items, viewer, bundle)
+  own = worth_of(items, viewer, try bundles.get(viewer))
+  if worth <= own { return none }
+
+  item = try best_item(items, viewer, bundle)
+  rest = worth - value_of(items, viewer, item)
+  recipient_name(valuation, viewer)
+    + " envies "
+    + recipient_name(valuation, holder)
+    + " ("
+    + signed_decimal(worth)
+    + " to "
+    + signed_decimal(own)
+    + "). Setting aside "
+    + item_name(valuation, item)
+    + (if rest <= own { " ends that (" } else { " doesn't end that (" })
+    + signed_decimal(rest)
+    + " to "
+    + signed_decimal(own)
+    + ")."
+}
+
+pub spec fn verdict_of(items: [Item], bundles: [List<Size>]) -> [u8] {
+  if not is_fair(items, bundles) {
+    "Not fair: some envy goes beyond one item."
+  } else if every holder in 0..bundles.size { nobody_envies(items, bundles, holder) } {
+    "Fair: nobody envies anyone."
+  } else {
+    "Fair: any envy comes down to one item."
+  }
 }
