@@ -6,8 +6,8 @@ import ./bundles { InvalidBundles, is_fault_in_bundles }
 import ./lemmas
 import ./report { Report, report_on }
 import ./rules {
-  envies_beyond_one_item, gives_each_once, has_envy_loop, is_by_envy_cycles, is_fair, is_handed_out,
-  is_traded, nobody_loses,
+  envies_beyond_one_item, gives_each_once, has_envy_loop, is_by_envy_cycles, is_by_turns, is_fair,
+  is_handed_out, is_traded, nobody_loses,
 }
 import ./shares { Shares }
 import ./turns { take_turns }
@@ -61,11 +61,13 @@ pub fn Division.by_envy_cycles(take valuation: Valuation) -> Division {
 // that are left.
 pub fn Division.by_turns(take valuation: Valuation) -> Division {
   claim result.valuation == old valuation
+  claim is_by_turns(old valuation.items, result.bundles())
   claim terminates
   claim never panics
 
   // Nobody envies a later picker, so turns leave no loop to trade away.
   bundles = take_turns(valuation)
+  proof lemmas.turns_leave_no_loop(valuation.items, bundles)
   settle(valuation, bundles)
 }
 

@@ -1,8 +1,8 @@
 // Why each step of a division keeps the promises in rules.stet. Nothing here is compiled.
 
 import ./rules {
-  best_value, envies_beyond_one_item, gives_each_once, is_fair, nobody_loses, times_given, value_of,
-  worth_of,
+  best_value, envies_beyond_one_item, gives_each_once, has_envy_loop, is_by_turns, is_envy_loop,
+  is_fair, nobody_loses, times_given, value_of, worth_of,
 }
 import ./valuation { Item, is_well_valued }
 
@@ -64,4 +64,33 @@ pub proof fn a_new_item_changes_no_bundle(items: [Item], new_item: Item, bundles
         and best_value(items + [new_item], viewer, bundle) == best_value(items, viewer, bundle)
     }
   }
+}
+
+// Nobody envies a later picker, so the earliest picker in a circle would envy no one in it.
+pub proof fn turns_leave_no_loop(items: [Item], bundles: [List<Size>]) {
+  require is_by_turns(items, bundles) and every item in items { is_well_valued(item, bundles.size) }
+  claim not has_envy_loop(items, bundles)
+
+  prove every later in 0..bundles.size {
+    every earlier in 0..later {
+      worth_of(items, earlier, bundles[later]) <= worth_of(items, earlier, bundles[earlier])
+    }
+  } by {
+    better_picks_are_worth_more(items, earlier, bundles[earlier], bundles[later])
+  }
+
+  prove every circle: List<Size> { not is_envy_loop(items, bundles, circle) } by {
+    if circle.find_min_by(member => member) is some(at) {
+      prove circle[at] <= circle[if at == 0 { circle.size - 1 } else { at - 1 }]
+    }
+  }
+}
+
+proof fn better_picks_are_worth_more(items: [Item], viewer: Int, own: [Size], others: [Size]) {
+  require others.size <= own.size and every item in own { value_of(items, viewer, item) >= 0 }
+  require every round, other in others {
+    value_of(items, viewer, other) <= value_of(items, viewer, own[round])
+  }
+
+  claim worth_of(items, viewer, others) <= worth_of(items, viewer, own)
 }

@@ -80,7 +80,7 @@ pub spec fn nobody_loses(items: [Item], before: [List<Size>], after: [List<Size>
 }
 
 // Each recipient in the circle prefers the bundle of the one before, and the first the last one's.
-spec fn is_envy_loop(items: [Item], bundles: [List<Size>], circle: [Size]) -> Bool {
+pub spec fn is_envy_loop(items: [Item], bundles: [List<Size>], circle: [Size]) -> Bool {
   circle.size > 0
     and (every member in circle { member < bundles.size })
     and every at, member in circle {
@@ -153,4 +153,27 @@ pub spec fn is_by_envy_cycles(items: [Item], bundles: [List<Size>], count: Size)
   any before: List<List<Size>> {
     is_by_envy_cycles(items, before, count - 1) and is_handed_out(items, before, count - 1, bundles)
   }
+}
+
+// The recipients went round in order, so with `n` of them, `bundles[picker][round]` was picked at
+// turn `round * n + picker`. Nobody missed a turn, and everyone preferred their pick to all that
+// were made after it. In a tie, they took the item that's listed first.
+pub spec fn is_by_turns(items: [Item], bundles: [List<Size>]) -> Bool {
+  every picker, picks in bundles {
+    every other, others in bundles {
+      (if picker < other { others.size <= picks.size <= others.size + 1 })
+        and every round, pick in picks {
+          every other_round, other_pick in others {
+            if round < other_round or (round == other_round and picker < other) {
+              is_picked_before(items, picker, pick, other_pick)
+            }
+          }
+        }
+    }
+  }
+}
+
+pub spec fn is_picked_before(items: [Item], picker: Int, item: Int, other: Int) -> Bool {
+  value_of(items, picker, item) > value_of(items, picker, other)
+    or (value_of(items, picker, item) == value_of(items, picker, other) and item <= other)
 }

@@ -3,12 +3,16 @@
 
 must only panic explicitly
 
-import ./rules { best_value, gives_each_once, is_fair, times_given, value_of, worth_of }
+import ./rules {
+  best_value, gives_each_once, is_by_turns, is_fair, is_picked_before, times_given, value_of,
+  worth_of,
+}
 import ./valuation { Item, Valuation }
 
 pub fn take_turns(valuation: Valuation) -> List<List<Size>> {
   claim result.size == valuation.recipients.size
   claim gives_each_once(result, valuation.items.size) and is_fair(valuation.items, result)
+  claim is_by_turns(valuation.items, result)
 
   recipient_count = valuation.recipients.size
   var wishlists = List.filled_by(recipient_count, recipient => wishlist_of(valuation, recipient))
@@ -24,6 +28,9 @@ pub fn take_turns(valuation: Valuation) -> List<List<Size>> {
     invariant gives_taken_once(bundles, is_taken)
     invariant is_fair(valuation.items, bundles)
 
+    invariant is_by_turns(valuation.items, bundles) and is_turn_of(bundles, picker)
+    invariant took_the_best(valuation.items, bundles, is_taken)
+
     // This is why the next pick leaves the bundles fair too.
     invariant can_bear_next_picks(valuation.items, bundles, is_taken, picker)
 
@@ -35,6 +42,7 @@ pub fn take_turns(valuation: Valuation) -> List<List<Size>> {
     )
     proof a_pick_is_fair(valuation.items, bundles, is_taken, picker, item)
     proof a_pick_is_given_once(bundles, is_taken, picker, item)
+    proof a_pick_is_in_turn(valuation.items, bundles, is_taken, picker, item)
     is_taken[item] = true
     bundles[picker].push(item)
     picker = if picker + 1 == recipient_count { 0 } else { picker + 1 }
@@ -49,7 +57,7 @@ spec fn is_wishlist(wishlist: [Size], items: [Item], recipient: Int, is_taken: [
     and (every item, taken in is_taken { taken or wishlist.has(item) })
     and every later in 0..wishlist.size {
       every earlier in 0..later {
-        value_of(items, recipient, wishlist[earlier]) <= value_of(items, recipient, wishlist[later])
+        is_picked_before(items, recipient, wishlist[later], wishlist[earlier])
       }
     }
 }
@@ -87,9 +95,9 @@ fn pop_favorite(
 }
 
 spec fn is_favorite(item: Int, items: [Item], picker: Int, is_taken: [Bool]) -> Bool {
-  0 <= item < is_taken.size and not is_taken[item] and every other, taken in is_taken {
-    taken or value_of(items, picker, other) <= value_of(items, picker, item)
-  }
+  0 <= item < is_taken.size
+    and not is_taken[item]
+    and every other, taken in is_taken { taken or is_picked_before(items, picker, item, other) }
 }
 
 spec fn gives_taken_once(bundles: [List<Size>], is_taken: [Bool]) -> Bool {
@@ -157,4 +165,37 @@ proof fn a_pick_is_given_once(bundles: [List<Size>], is_taken: [Bool], picker: S
     bundles.with_item_at(picker, bundles[picker] + [item]),
     is_taken.with_item_at(item, true),
   )
+}
+
+// Those before the picker have had one more turn than the rest.
+spec fn is_turn_of(bundles: [List<Size>], picker: Int) -> Bool {
+  0 <= picker < bundles.size and every holder, bundle in bundles {
+    bundle.size == bundles[picker].size + Int(holder < picker)
+  }
+}
+
+// Everyone prefers each of their picks to all the items that are left.
+spec fn took_the_best(items: [Item], bundles: [List<Size>], is_taken: [Bool]) -> Bool {
+  every picker, picks in bundles {
+    every pick in picks {
+      every item, taken in is_taken { taken or is_picked_before(items, picker, pick, item) }
+    }
+  }
+}
+
+proof fn a_pick_is_in_turn(
+  items: [Item],
+  bundles: [List<Size>],
+  is_taken: [Bool],
+  picker: Size,
+  item: Size,
+) {
+  require is_turn_of(bundles, picker) and is_favorite(item, items, picker, is_taken)
+  require is_by_turns(items, bundles) and took_the_best(items, bundles, is_taken)
+
+  spec after = bundles.with_item_at(picker, bundles[picker] + [item])
+  spec next = if picker + 1 == bundles.size { 0 } else { picker + 1 }
+
+  claim is_by_turns(items, after) and is_turn_of(after, next)
+  claim took_the_best(items, after, is_taken.with_item_at(item, true))
 }
