@@ -9,7 +9,7 @@ import ./rules {
   envies_beyond_one_item, gives_each_once, has_envy_loop, is_by_envy_cycles, is_by_turns, is_fair,
   is_handed_out, is_traded, nobody_loses,
 }
-import ./shares { Shares }
+import ./shares { Shares, settled_shares_have_no_loop }
 import ./turns { take_turns }
 import ./valuation { InvalidValues, Item, Valuation, is_fault_in_item, is_well_valued }
 
@@ -171,6 +171,9 @@ pub fn Division.add(edit self, take item: Item) fails InvalidValues {
   @valuation.add(item)
   proof lemmas.a_new_item_changes_no_bundle(old @valuation.items, old item, @shares.bundles)
   @shares.hand_out(@valuation, position)
+
+  // The prover only just finds this by itself.
+  proof settled_shares_have_no_loop(@shares, @valuation.items, position + 1)
 }
 
 // Has a bundle for each recipient, which lists the positions of their items.

@@ -6,7 +6,7 @@ import ./bundles { bundle_worth }
 import ./lemmas
 import ./loops { find_loop, is_envied, is_loop, is_square, is_unenvied, is_untangled }
 import ./rules {
-  gives_each_once, has_envy_loop, is_fair, is_handed_out, is_next_receiver, is_traded,
+  gives_each_once, has_envy_loop, is_envy_loop, is_fair, is_handed_out, is_next_receiver, is_traded,
   keeps_or_gains, nobody_loses, value_of, worth_of,
 }
 import ./valuation { Item, Valuation }
@@ -51,6 +51,16 @@ pub spec fn Shares.is_settled(self, items: [Item], given: Int) -> Bool {
     and gives_each_once(@bundles, given)
     and is_fair(items, @bundles)
     and is_untangled(@worths)
+}
+
+// The table is right, so a loop among the bundles would show in it.
+pub proof fn settled_shares_have_no_loop(shares: Shares, items: [Item], given: Int) {
+  require shares.is_settled(items, given)
+  claim not has_envy_loop(items, shares.bundles)
+
+  prove every circle: List<Size> {
+    if is_envy_loop(items, shares.bundles, circle) { is_loop(shares.worths, circle) }
+  }
 }
 
 // Gives the next item to someone whom nobody envies, and trades away any loops that this makes.
