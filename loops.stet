@@ -69,6 +69,7 @@ pub fn find_loop(worths: [List<i128>]) -> List<Size>? {
 
   var is_cleared = List.filled(worths.size, false)
   for start in 0..worths.size {
+    // So once everyone has been cleared, there's no loop.
     invariant is_rightly_cleared(worths, is_cleared)
 
     if is_cleared[start] { continue }

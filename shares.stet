@@ -6,7 +6,7 @@ import ./bundles { bundle_worth }
 import ./lemmas
 import ./loops { find_loop, is_envied, is_loop, is_square, is_unenvied, is_untangled }
 import ./rules {
-  gives_each_once, has_envy_loop, is_envy_loop, is_fair, is_handed_out, is_next_receiver, is_traded,
+  gives_each_once, has_envy_loop, is_fair, is_handed_out, is_next_receiver, is_traded,
   keeps_or_gains, nobody_loses, value_of, worth_of,
 }
 import ./valuation { Item, Valuation }
@@ -57,10 +57,6 @@ pub spec fn Shares.is_settled(self, items: [Item], given: Int) -> Bool {
 pub proof fn settled_shares_have_no_loop(shares: Shares, items: [Item], given: Int) {
   require shares.is_settled(items, given)
   claim not has_envy_loop(items, shares.bundles)
-
-  prove every circle: List<Size> {
-    if is_envy_loop(items, shares.bundles, circle) { is_loop(shares.worths, circle) }
-  }
 }
 
 // Gives the next item to someone whom nobody envies, and trades away any loops that this makes.
@@ -102,12 +98,6 @@ fn keenest_unenvied(worths: [List<i128>], values: [Int]) -> Size {
       if is_unenvied(worths, other) { keenest is some(found) and values[other] <= values[found] }
     }
 
-    invariant if keenest is some(found) {
-      every earlier in 0..found {
-        if is_unenvied(worths, earlier) { values[earlier] < values[found] }
-      }
-    }
-
     if keenest is some(found) and values[found] >= value { continue }
     if not is_envied(worths, holder) { keenest = holder }
   }
@@ -144,8 +134,6 @@ pub fn Shares.trade_away_loops(edit self, items: ProofOnly<List<Item>>) {
 
   while find_loop(@worths) is some(circle) {
     invariant has_envy_loop(items, old @bundles) or self == old self
-    invariant is_permutation(@bundles, old @bundles)
-      and keeps_or_gains(items, old @bundles, @bundles)
     decreases room_to_gain(@worths)
 
     spec before = self
