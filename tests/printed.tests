@@ -146,6 +146,14 @@ test "the text is right for all values of 0 to 2 and all divisions, with two hei
   expect verdicts.size == 3
 }
 
+// The drawn estates are small, so they wouldn't show a table or a list of sentences that's cut
+// short.
+test "the text is right for 60 heirs and 400 items" {
+  var rng = random.new(1)
+  rows = List.filled_by(60, _ => List.filled_by(400, _ => Int(rng.below(1000))))
+  expect_true_texts(numbered(rows), edit rng)
+}
+
 const odd_names: List<Text> = [
   "",
   " ",
