@@ -77,22 +77,41 @@ the square of the number of recipients: 500 recipients and 1,000 items take abou
 1,500 recipients and 3,000 items nearly a minute.
 
 ## What's proved
-For all inputs, against the definitions in rules.stet:
-- In every `Division`, however it was made and whatever has been added, each item goes to exactly one
-  recipient, nobody prefers another's bundle once its best item is set aside, and envy forms no loop.
-- Adding an item never lowers what anyone's bundle is worth to them. A refused item changes nothing.
-- In every `Report`, each worth in `views` is right, envy is shown exactly where there is some, and
-  the item that's named is a best one of that bundle by the envier's values. `is_fair()` is true
+For all inputs, against the definitions in rules.stet and wording.stet:
+- **The promises.** In every `Division`, however it was made and whatever has been added, each item
+  goes to exactly one recipient, nobody prefers another's bundle once its best item is set aside,
+  and envy forms no loop.
+- **Adding an item.** It goes at the end of the bundle of someone whom nobody envied: the first of
+  them who values it most. Every bundle stays whole, and none changes hands unless envy then forms
+  a loop. Whoever's bundle is traded gets one that they envied, and nobody is worse off than before
+  the item came. A refused item changes nothing.
+- **Dividing.** `by_envy_cycles` hands out each item in that way, in the order listed. In `by_turns`
+  the recipients go round in order, and each takes their favorite of what's left, or in a tie the
+  one listed first. `from_bundles` changes the bundles only by the same kind of trade.
+- **The report.** Each worth in `views` is right, envy is shown exactly where there is some, and the
+  item that's named is the first best one of that bundle by the envier's values. `is_fair()` is true
   exactly when all envy comes down to one item.
-- Values and bundles are refused exactly when the table above says so. `from_bundles` keeps each
-  bundle whole and leaves nobody worse off, and if there's no loop, it moves nothing.
-- Making a division, adding to one and auditing always finish, and never panic or overflow, so long
-  as memory lasts.
+- **The words of a printed report, before they're laid out.** The list has each recipient's name
+  with the names of their items, and the table has the right worth under the right names. There's
+  one sentence for each envy and no other, with the right people, item and numbers, and the verdict
+  is right.
+- **Refusals.** Values and bundles are refused exactly when the table above says so, and the fault
+  that's named is really there. `Unfair` names the first recipient who envies by more than one item,
+  and the first whom they envy that much.
+- **Finishing.** Listing values, dividing, adding, auditing, `report()`, `is_fair()` and printing a
+  report always finish, and never panic or overflow, so long as memory lasts.
 
-The proofs take the standard library's sorting and other list functions on trust.
+The proofs take the standard library and the `unicode` package on trust. None of these rules relies
+on the code checking its own answer as it runs.
 
 ## What's only tested
-- Which fair division you get: the order of the picks, who gets the next item, and how ties are
-  broken. tests/model.tests compares those with a slow, separate reading of the spec.
-- The report's text, and which fault a refusal names.
-- Large inputs, which test/large.stet runs through the built program.
+- Turning a report's words into the final text: lining up the columns, replacing control characters
+  in names, and joining the three parts. tests/printed.tests compares the whole text, to the byte,
+  with one that's written straight from the values, on random, large and oddly named estates.
+- Which loop is traded first when there are several, which fault is named when values or bundles
+  have several, and the wording of a refusal. These have only a few examples.
+- Large inputs, which test/large.stet runs through the built program. No proof says how long a call
+  takes.
+
+tests/model.tests also compares both methods, the audit and the `Unfair` refusal with a slow,
+separate reading of the spec, in case a definition that the proofs use is itself wrong.
