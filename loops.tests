@@ -23,3 +23,7 @@ test "a loop is found past a dead end, and leaves out the path that led to it" {
 test "a loop is found even though someone is unenvied" {
   expect find_loop(with_envy(3, [(1, 2), (2, 1)])) == [1, 2]
 }
+
+test "of two loops through one recipient, the one with their first envier is found" {
+  expect find_loop(with_envy(3, [(0, 2), (2, 0), (0, 1), (1, 0)])) == [0, 1]
+}

@@ -12,6 +12,11 @@ test "values that make no sense are refused, and the refusal says where" {
   expect Valuation.new(["Ann", "Bo"], [lamp([1, -1])]) fails :negative(0, 1)
 }
 
+test "of several faults, the first is named" {
+  expect Valuation.new(["Ann", "Bo"], [lamp([-1, -2]), lamp([1])]) fails :negative(0, 0)
+  expect Valuation.new(["Ann", "Bo"], [lamp([-1]), lamp([1, -2])]) fails :wrong_count(0, 2, 1)
+}
+
 test "a refused item isn't listed" {
   var valuation = Valuation.new(["Ann", "Bo"], [lamp([1, 2])])
   expect valuation.add(lamp([-1, 2])) fails :negative(1, 0)
