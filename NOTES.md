@@ -21,8 +21,8 @@
 5. Envy is never left in a loop, where everyone in it would gain by trading.
 6. An audit passes a division made by hand exactly when it keeps rules 1 and 2.
 7. Values that make no sense are refused. A refusal changes nothing, and names a real fault.
-8. An added item goes to someone whom nobody envied. No bundle is ever split, and mine is only traded
-   in a loop of envy, for one that I like better.
+8. An added item goes to someone whom nobody envied. No bundle is ever split, and mine is only
+   traded in a loop of envy, for one that I like better.
 
 ## Other rules that a user would notice
 - A bundle that's worth exactly as much as my own isn't envied.
