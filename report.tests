@@ -80,3 +80,43 @@ test "a name can't add a line to the text" {
   valuation = Valuation.new(["Ann\nFair", "Bo"], [Item { name: "rug\nFair", values: [1, 1] }])
   expect "{Report.audit(valuation, [[0], []])}".lines().count(line => line.starts_with("Fair")) == 1
 }
+
+test "the text says which of two chairs each heir gets, and which one ends the envy" {
+  estate = Valuation.new(
+    ["Ann", "Bo"],
+    [
+      Item { name: "chair", values: [90, 90] },
+      Item { name: "chair", values: [10, 10] },
+      Item { name: "rug", values: [50, 50] },
+    ],
+  )
+
+  expect "{Report.audit(estate, [[1, 0], [2]])}" == """
+    Ann gets  chair #1, chair #0
+    Bo gets   rug #2
+
+    Bundle of     Ann  Bo
+    Worth to Ann  100  50
+    Worth to Bo   100  50
+
+    Bo envies Ann (100 to 50). Setting aside chair #0 ends that (10 to 50).
+    Fair: any envy comes down to one item.
+
+    """
+}
+
+test "the text says which of two heirs with one name gets the item" {
+  estate = Valuation.new(["Sam", "Sam"], [Item { name: "the piano", values: [5, 7] }])
+  expect "{Report.audit(estate, [[0], []])}" == """
+    Sam #0 gets  the piano
+    Sam #1 gets  nothing
+
+    Bundle of        Sam #0  Sam #1
+    Worth to Sam #0       5       0
+    Worth to Sam #1       7       0
+
+    Sam #1 envies Sam #0 (7 to 0). Setting aside the piano ends that (0 to 0).
+    Fair: any envy comes down to one item.
+
+    """
+}
