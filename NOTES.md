@@ -8,15 +8,12 @@
   of them who values it most, which is the only time that one person's values meet another's.
 - **May a value be a fraction?** Here values are whole numbers, such as cents or points, so that
   rounding never decides whether someone envies.
-- **Should a printed report tell apart things that share a name?** Here it prints names alone, so
-  with two items called "chair", or one called "nothing", a reader can't tell which is meant. A
-  program can, from the positions in `bundles` and `views`.
 
 ## Rules that must always hold
 1. Every item goes to exactly one recipient: none is lost, made up or given twice.
 2. By my own values, I don't prefer anyone's bundle to mine once its best item is set aside.
 3. The report shows what each bundle is really worth to me, and where I envy, it names that item.
-   The printed report says the same, and its verdict is true.
+   The printed report says the same, even where names repeat, and its verdict is true.
 4. Rules 1 and 2 still hold after more items are added, and adding one never leaves me worse off.
 5. Envy is never left in a loop, where everyone in it would gain by trading.
 6. An audit passes a division made by hand exactly when it keeps rules 1 and 2.
@@ -32,5 +29,9 @@
   than one item, and the first whom they envy that much.
 - If envy forms several loops at once, they're traded one at a time, and the same input always
   gives the same division.
+- A printed report numbers all the recipients if one's name is blank or two look alike, ignoring
+  case, spacing, unprintable characters and how an accent was typed. It numbers all the items for the
+  same reasons, or if one has a comma or is called "nothing". Letters that only resemble each other,
+  such as a Latin and a Cyrillic "a", count as different.
 - A printed report replaces any control character in a name, so a name can't add a line to it. It
   also replaces characters that override the direction of text, and drops invisible direction marks.

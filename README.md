@@ -66,7 +66,7 @@ repeat. A value is any whole number from 0 up, and everyone may use their own sc
 | `Report.audit(valuation, bundles)` | Reports on any division, fair or not. It fails with `InvalidBundles` unless each recipient has a bundle and each item is in exactly one. |
 | `report.is_fair()` | Says whether all envy comes down to one item. |
 | `report.views[viewer][holder]` | The table. A `View` has the `worth` of the holder's bundle to the viewer, as an i128, and the viewer's `envy`: `:no_envy`, `:up_to(item)` if it ends without that best item, or `:beyond(item)` if it doesn't. |
-| `"{report}"` | The text above. |
+| `"{report}"` | The text above. If the names of the items or of the recipients would leave any doubt, as with two chairs, each is followed by its position, as in `chair #3`. |
 
 When dividing, a tie goes to whatever is listed first. Turns favor the early pickers, so shuffle
 the recipients if that matters. Envy cycles favor larger numbers, so give everyone the same budget of
@@ -94,7 +94,7 @@ For all inputs, against the definitions in rules.stet and wording.stet:
 - **The words of a printed report, before they're laid out.** The list has each recipient's name
   with the names of their items, and the table has the right worth under the right names. There's
   one sentence for each envy and no other, with the right people, item and numbers, and the verdict
-  is right.
+  is right. A number after a name is the right position, and a name that's repeated always has one.
 - **Refusals.** Values and bundles are refused exactly when the table above says so, and the fault
   that's named is really there. `Unfair` names the first recipient who envies by more than one item,
   and the first whom they envy that much.
@@ -108,6 +108,8 @@ on the code checking its own answer as it runs.
 - Turning a report's words into the final text: lining up the columns, replacing control characters
   in names, and joining the three parts. tests/printed.tests compares the whole text, to the byte,
   with one that's written straight from the values, on random, large and oddly named estates.
+- Numbering names that are blank, have commas or only look alike, and leaving clear names alone.
+  tests/unmistakable.tests checks that different divisions and envies don't read the same.
 - Which loop is traded first when there are several, which fault is named when values or bundles
   have several, and the wording of a refusal. These have only a few examples.
 - Large inputs, which test/large.stet runs through the built program. No proof says how long a call

@@ -5,10 +5,12 @@ must only panic explicitly
 import unicode
 
 import ./bundles { InvalidBundles, bundle_worth, check_bundles, is_fault_in_bundles }
+import ./numbering { Numbering, label, numbering_of }
 import ./rules { best_item, best_value, gives_each_once, is_fair, worth_of }
 import ./valuation { Item, Valuation }
 import ./wording {
-  envy_lines_of, is_true_list, is_true_table, sentence_of, sentences_about, sentences_before,
+  envy_lines_of, is_true_list, is_true_table, item_name, recipient_name, sentence_of,
+  sentences_about, sentences_before,
 }
 
 // The item in a case is the one that the viewer values most in the envied bundle, or the first of
@@ -105,60 +107,62 @@ Report is Shown {
     claim terminates
     claim never panics
 
+    numbering = numbering_of(@valuation)
     alignments = [unicode.Align.left] + List.filled(@views.size, unicode.Align.right)
     [
-      unicode.format_table(@bundle_rows(), []),
-      unicode.format_table(@worth_rows(), alignments),
+      unicode.format_table(@bundle_rows(numbering), []),
+      unicode.format_table(@worth_rows(numbering), alignments),
       // A table replaces control characters, so a name with a line break can't forge a line.
-      unicode.format_table(@envy_lines().map(line => [line]), []),
+      unicode.format_table(@envy_lines(numbering).map(line => [line]), []),
     ].join("\n")
   }
 }
 
-fn Report.bundle_rows(self) -> List<List<Text>> {
-  claim is_true_list(result, @valuation, @bundles)
+fn Report.bundle_rows(self, numbering: Numbering) -> List<List<Text>> {
+  claim is_true_list(result, @valuation, numbering, @bundles)
 
   var rows = List<List<Text>>()
   for holder, bundle in @bundles {
-    names = bundle.map(item => @valuation.items[item].name)
+    names = bundle.map(item => @item_label(numbering, item))
     contents: Text = if bundle.is_empty() { "nothing" } else { names.join(", ") }
-    rows.push(["{@valuation.recipients[holder]} gets", contents])
+    rows.push(["{@recipient_label(numbering, holder)} gets", contents])
   }
 
   rows
 }
 
-fn Report.worth_rows(self) -> List<List<Text>> {
-  claim is_true_table(result, @valuation, @bundles)
+fn Report.worth_rows(self, numbering: Numbering) -> List<List<Text>> {
+  claim is_true_table(result, @valuation, numbering, @bundles)
 
-  var rows: List<List<Text>> = [["Bundle of"] + @valuation.recipients]
+  names = List.filled_by(@views.size, recipient => @recipient_label(numbering, recipient))
+  var rows: List<List<Text>> = [["Bundle of"] + names]
   for viewer, row in @views {
-    rows.push(["Worth to {@valuation.recipients[viewer]}"] + row.map(view => "{view.worth}"))
+    rows.push(["Worth to {names[viewer]}"] + row.map(view => "{view.worth}"))
   }
 
   rows
 }
 
-fn Report.envy_lines(self) -> List<Text> {
-  claim result == envy_lines_of(@valuation, @bundles)
+fn Report.envy_lines(self, numbering: Numbering) -> List<Text> {
+  claim result == envy_lines_of(@valuation, numbering, @bundles)
 
   var sentences = List<Text>()
   for viewer in 0..@views.size {
-    invariant sentences == sentences_before(@valuation, @bundles, viewer)
+    invariant sentences == sentences_before(@valuation, numbering, @bundles, viewer)
     invariant sentences.is_empty() == every row in @views[..viewer] {
       every view in row { view.envy is :no_envy }
     }
 
     for holder in 0..@views.size {
       invariant sentences
-        == sentences_before(@valuation, @bundles, viewer)
-          + sentences_about(@valuation, @bundles, viewer, holder)
+        == sentences_before(@valuation, numbering, @bundles, viewer)
+          + sentences_about(@valuation, numbering, @bundles, viewer, holder)
       invariant sentences.is_empty()
         == ((every row in @views[..viewer] {
           every view in row { view.envy is :no_envy }
         }) and every view in @views[viewer][..holder] { view.envy is :no_envy })
 
-      if @envy_sentence(viewer, holder) is some(sentence) { sentences.push(sentence) }
+      if @envy_sentence(numbering, viewer, holder) is some(sentence) { sentences.push(sentence) }
     }
   }
 
@@ -174,9 +178,9 @@ fn Report.envy_lines(self) -> List<Text> {
   sentences
 }
 
-fn Report.envy_sentence(self, viewer: Size, holder: Size) -> Text? {
+fn Report.envy_sentence(self, numbering: Numbering, viewer: Size, holder: Size) -> Text? {
   proved require viewer < @views.size and holder < @views.size
-  claim result == sentence_of(@valuation, @bundles, viewer, holder)
+  claim result == sentence_of(@valuation, numbering, @bundles, viewer, holder)
   claim (result is none) == (@views[viewer][holder].envy is :no_envy)
 
   view = @views[viewer][holder]
@@ -186,13 +190,27 @@ fn Report.envy_sentence(self, viewer: Size, holder: Size) -> Text? {
     :beyond(item) => (item, "doesn't end that")
   }
 
-  best = @valuation.items[item]
   own = @views[viewer][viewer].worth
-  names = @valuation.recipients
+  envier = @recipient_label(numbering, viewer)
+  envied = @recipient_label(numbering, holder)
 
   // An envied bundle is worth more than nothing, so taking a value from it can't overflow.
   prove view.worth > own >= 0
-  rest = view.worth - best.values[viewer]
-  "{names[viewer]} envies {names[holder]} ({view.worth} to {own}). "
-    + "Setting aside {best.name} {effect} ({rest} to {own})."
+  rest = view.worth - @valuation.items[item].values[viewer]
+  "{envier} envies {envied} ({view.worth} to {own}). "
+    + "Setting aside {@item_label(numbering, item)} {effect} ({rest} to {own})."
+}
+
+fn Report.recipient_label(self, numbering: Numbering, recipient: Size) -> Text {
+  proved require recipient < @valuation.recipients.size
+  claim result == recipient_name(@valuation, numbering, recipient)
+
+  label(@valuation.recipients[recipient], recipient, numbering.recipients)
+}
+
+fn Report.item_label(self, numbering: Numbering, item: Size) -> Text {
+  proved require item < @valuation.items.size
+  claim result == item_name(@valuation, numbering, item)
+
+  label(@valuation.items[item].name, item, numbering.items)
 }

@@ -28,6 +28,27 @@ fn printable(name: Str) -> Text {
   text
 }
 
+// The characters of a name that a reader can go by.
+fn legible(name: Str) -> Text {
+  chars = printable(name).char_list().filter(char => {
+    not (char == '\u{fffd}' or char.is_space() or unicode.is_default_ignorable(char))
+  })
+
+  unicode.name_key(chars.map(char => "{char}").join(""))
+}
+
+fn has_blank_or_twin(names: [Text]) -> Bool {
+  read = names.map(name => legible(name))
+  read.any(name => name == "" or read.count(other => other == name) > 1)
+}
+
+fn as_printed(names: [Text], with_positions: Bool) -> List<Text> {
+  List.filled_by(
+    names.size,
+    at => printable(names[at]) + if with_positions { " #{at}" } else { "" },
+  )
+}
+
 fn widest(cells: [Text]) -> Int { cells.map(cell => unicode.display_width(cell)).max() else 0 }
 
 // Puts a cell at the end of a line, starting in that column. A line never ends in padding, so an
@@ -90,9 +111,10 @@ fn plain_sentences(estate: Estate, bundles: Bundles) -> Text {
 }
 
 fn expect_true_text(estate: Estate, report: Report) {
+  mimics_the_list = estate.things.any(name => name.contains(",") or legible(name) == "nothing")
   shown = Estate {
-    heirs: estate.heirs.map(name => printable(name)),
-    things: estate.things.map(name => printable(name)),
+    heirs: as_printed(estate.heirs, has_blank_or_twin(estate.heirs)),
+    things: as_printed(estate.things, has_blank_or_twin(estate.things) or mimics_the_list),
     rows: estate.rows,
   }
 
@@ -183,17 +205,28 @@ test "the text is right whatever the names are" (seed: u64, drawn_names: List<Te
   expect_true_texts(estate, edit rng)
 }
 
+// Drawn names mostly have a repeat among them, and so are seldom printed without their positions.
+test "the text is right for each pair of odd names" {
+  var rng = random.new(1)
+  for first in odd_names {
+    for second in odd_names {
+      names: List<Text> = [first, second]
+      expect_true_texts(Estate { heirs: names, things: names, rows: [[3, 1], [2, 1]] }, edit rng)
+    }
+  }
+}
+
 test "worths that are too large for an Int are printed in full" {
   gem = Item { name: "a gem", values: [Int.max_value(), 0] }
   expect "{Report.audit(Valuation.new(["Ann", "Bo"], [gem, gem, gem]), [[], [0, 1, 2]])}" == """
     Ann gets  nothing
-    Bo gets   a gem, a gem, a gem
+    Bo gets   a gem #0, a gem #1, a gem #2
 
     Bundle of     Ann                    Bo
     Worth to Ann    0  27670116110564327421
     Worth to Bo     0                     0
 
-    Ann envies Bo (27670116110564327421 to 0). Setting aside a gem doesn't end that (18446744073709551614 to 0).
+    Ann envies Bo (27670116110564327421 to 0). Setting aside a gem #0 doesn't end that (18446744073709551614 to 0).
     Not fair: some envy goes beyond one item.
 
     """

@@ -1,0 +1,48 @@
+// Names are only labels, so they may not tell a reader who or what is meant. A printed report then
+// puts each one's position after it, as in "chair #3".
+
+must only panic explicitly
+
+import unicode
+
+import ./valuation { Valuation }
+
+// Whether the recipients are numbered, and whether the items are. It's all of a kind or none, so
+// that a name such as "chair #3" can't pass for another that has been numbered.
+pub data Numbering { recipients: Bool, items: Bool }
+
+pub fn numbering_of(valuation: Valuation) -> Numbering {
+  // A name that's printed alone is never a repeat, or the word for an empty bundle.
+  claim result.recipients or valuation.recipients.all_distinct(name => name)
+  claim result.items or valuation.items.all_distinct(item => item.name)
+  claim result.items or every item in valuation.items { item.name != "nothing" }
+
+  item_looks = valuation.items.map(item => look_of(item.name))
+  Numbering {
+    recipients: are_unclear(valuation.recipients.map(name => look_of(name))),
+    // A bundle's items are listed with commas between them, and an empty bundle as "nothing".
+    items: are_unclear(item_looks)
+      or item_looks.any(look => look.has(',') or look == look_of("nothing")),
+  }
+}
+
+pub fn label(name: Str, position: Size, is_numbered: Bool) -> Text {
+  if is_numbered { "{name} #{position}" } else { name }
+}
+
+fn are_unclear(looks: [Text]) -> Bool {
+  looks.any(look => look.is_empty()) or Set.of(looks).size < looks.size
+}
+
+// What's left of a name without the differences that a reader could miss: spacing, case, how an
+// accent was typed, and characters that are invisible or are all printed as U+FFFD.
+fn look_of(name: Str) -> Text {
+  var seen = ""
+  for char in name.chars {
+    is_replaced = char.is_unsafe_to_print() or char == '\u{fffd}'
+    if is_replaced or char.is_space() or unicode.is_default_ignorable(char) { continue }
+    seen.push_char(char)
+  }
+
+  unicode.name_key(seen)
+}

@@ -1,0 +1,21 @@
+import ./valuation { Item }
+
+fn numbering_for(take recipients: List<Text>, items: [Text]) -> Numbering {
+  values = List.filled(recipients.size, 1)
+  numbering_of(Valuation.new(recipients, items.map(name => Item { name, values })))
+}
+
+test "names that are clear aren't numbered" {
+  expect numbering_for(["Lee, Ann", "nothing", "rug"], ["rug", "rug #0", "resume", "résumé"])
+    == Numbering { recipients: false, items: false }
+}
+
+test "names that are blank or look alike are numbered, and the other kind is left alone" {
+  name = each("Zoë", "ZOË", " Zo ë", "Zoe\u{308}", "Zoë\u{200b}", "Zoë\n", "", "\u{a0}")
+  expect numbering_for(["Zoë", name], ["rug"]) == Numbering { recipients: true, items: false }
+  expect numbering_for(["Ann"], ["Zoë", name]) == Numbering { recipients: false, items: true }
+}
+
+test "items are numbered if one could pass for two items, or for none" {
+  expect numbering_for(["Ann"], ["rug", each("table, oak", "nothing", "Nothing ")]).items
+}
