@@ -72,6 +72,10 @@ When dividing, a tie goes to whatever is listed first. Turns favor the early pic
 the recipients if that matters. Envy cycles favor larger numbers, so give everyone the same budget of
 points. Either way the promise holds, but neither looks for the division with the least envy.
 
+Where text is shown in both directions, as in a browser, a Hebrew or Arabic name reverses the
+numbers in its row of the printed table. For such names, draw the table yourself from
+`report.views`.
+
 Ten recipients share three million items in a few seconds. With envy cycles, each item costs at least
 the square of the number of recipients: 500 recipients and 1,000 items take about a second, and
 1,500 recipients and 3,000 items nearly a minute.
@@ -105,9 +109,10 @@ The proofs take the standard library and the `unicode` package on trust. None of
 on the code checking its own answer as it runs.
 
 ## What's only tested
-- Turning a report's words into the final text: lining up the columns, replacing control characters
-  in names, and joining the three parts. tests/printed.tests compares the whole text, to the byte,
-  with one that's written straight from the values, on random, large and oddly named estates.
+- Turning a report's words into the final text: numbering all three parts alike, lining up the
+  columns, replacing control characters in names, and joining the parts. tests/printed.tests
+  compares the whole text, to the byte, with one that's written straight from the values, on random,
+  large and oddly named estates.
 - Numbering names that are blank, have commas or only look alike, and leaving clear names alone.
   tests/unmistakable.tests checks that different divisions and envies don't read the same.
 - Which loop is traded first when there are several, which fault is named when values or bundles
