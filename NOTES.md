@@ -1,23 +1,7 @@
 # Notes
 
 ## Open questions about the spec
-- **May adding an item move what was already handed out?** The spec trades whole bundles "whenever
-  envy forms a loop", so here it may. Nobody's bundle loses worth in their own eyes, but they may
-  hold other things. Without trades, the promise can't always be kept. `from_bundles` trades too,
-  before anything is added, so a fair division that was agreed by hand may come back changed.
-- **Who gets an item when several recipients are unenvied?** The spec doesn't say. Here it's the one
-  of them who values it most, which is the only time that one person's values meet another's.
-- **May a value be a fraction?** Here values are whole numbers, such as cents or points, so that
-  rounding never decides whether someone envies.
-- **May a picker pass?** Here nobody does, so someone who values nothing that's left still takes an
-  item that another wants. If Ann values four items and Bo none, turns give each of them two.
-- **Should the printed table allow for right-to-left names?** Here it has no invisible direction
-  marks, so a browser shows the row `Worth to NAME 70 35` as `Worth to 35 70 NAME` if the name is
-  Hebrew or Arabic, and the numbers are under the wrong heads. A mark after each such name would
-  mend that, but would put invisible characters in the text.
-- **Are thousands of recipients in scope?** Here envy cycles search everyone for a loop after each
-  item, so 2,000 recipients and 4,000 items take a minute. A search that kept its work between items
-  would be faster, but may trade loops in another order, and so give other divisions.
+None.
 
 ## Rules that must always hold
 1. Every item goes to exactly one recipient: none is lost, made up or given twice.
@@ -28,10 +12,21 @@
 5. Envy is never left in a loop, where everyone in it would gain by trading.
 6. An audit passes a division made by hand exactly when it keeps rules 1 and 2.
 7. Values that make no sense are refused. A refusal changes nothing, and names a real fault.
-8. An added item goes to someone whom nobody envied. No bundle is ever split, and mine is only
-   traded in a loop of envy, for one that I like better.
+8. An added item goes to someone whom nobody envied. Only improving may split a bundle, and mine is
+   only traded whole in a loop of envy, for one that I like better.
+9. Improving always finishes, never leaves me worse off, and keeps rules 1, 2 and 5.
+10. A report's list has every helpful exchange and no other, each rightly marked as blocked or not.
+    After improving, all that remain are blocked.
+11. The steps of improving are true: carried out in order on the old bundles, they give exactly the
+    new ones, with the gains stated.
 
 ## Other rules that a user would notice
+- Adding an item, or carrying on from a division made by hand, may trade whole bundles.
+- Of those whom nobody envies, the one who values an item most gets it.
+- Values are whole numbers, so rounding never decides whether someone envies.
+- A picker may not pass, even if they value nothing that's left. Improving deals with unwanted items.
+- Printed text has no direction marks, and the README warns of what that does to right-to-left names.
+- Thousands of recipients are out of scope.
 - A bundle that's worth exactly as much as my own isn't envied.
 - A bundle lists its items in the order they were put in it.
 - If several items in an envied bundle are equally the best, the report names the first of them.
