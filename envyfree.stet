@@ -10,6 +10,8 @@ must only panic explicitly
 
 import ./bundles
 import ./division
+import ./exchanges
+import ./market
 import ./report
 import ./valuation
 
@@ -20,6 +22,11 @@ pub type Division = division.Division
 pub type Report = report.Report
 pub type View = report.View
 pub type Envy = report.Envy
+
+pub type Exchanges = exchanges.Exchanges
+pub type Offer = exchanges.Offer
+pub type Exchange = market.Exchange
+pub type Block = market.Block
 
 pub type InvalidValues = valuation.InvalidValues
 pub type InvalidBundles = bundles.InvalidBundles

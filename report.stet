@@ -5,6 +5,7 @@ must only panic explicitly
 import unicode
 
 import ./bundles { InvalidBundles, bundle_worth, check_bundles, is_fault_in_bundles }
+import ./exchanges { Exchanges, exchanges_in }
 import ./numbering { Numbering, label, numbering_of }
 import ./rules { best_item, best_value, gives_each_once, is_fair, worth_of }
 import ./valuation { Item, Valuation }
@@ -100,6 +101,9 @@ pub fn Report.is_fair(self) -> Bool {
 
   @views.all(row => row.all(view => view.envy is not :beyond(_)))
 }
+
+// Lists every gift or swap by which neither of the two loses and at least one gains.
+pub fn Report.exchanges(self) -> Exchanges { exchanges_in(@valuation, @bundles) }
 
 // Lists the bundles, then the table of worths, then each envy with the item that it comes down to.
 Report is Shown {

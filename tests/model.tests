@@ -26,10 +26,10 @@ pub fn plain_envy(rows: Rows, bundles: Bundles, viewer: Int, holder: Int) -> Env
   if left > worth(values, bundles[viewer]) { :beyond(item) } else { :up_to(item) }
 }
 
-fn everyone(rows: Rows) -> List<Int> { List.filled_by(rows.size, recipient => recipient) }
+pub fn everyone(rows: Rows) -> List<Int> { List.filled_by(rows.size, recipient => recipient) }
 
 // Lists each viewer and holder whose envy outlasts every item, by viewer and then by holder.
-fn unfair_pairs(rows: Rows, bundles: Bundles) -> List<(Int, Int)> {
+pub fn unfair_pairs(rows: Rows, bundles: Bundles) -> List<(Int, Int)> {
   everyone(rows).flat_map(viewer => {
     everyone(rows)
       .filter(holder => plain_envy(rows, bundles, viewer, holder) is :beyond(_))
