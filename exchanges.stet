@@ -2,6 +2,7 @@
 
 must only panic explicitly
 
+import ./lines { Names, offer_line, text_of }
 import ./market { Block, Exchange, Market }
 import ./valuation { Valuation }
 
@@ -11,6 +12,13 @@ pub data Offer { exchange: Exchange, block: Block? }
 // Gifts come first, by their item and then with the keenest receiver first. Swaps follow, by their
 // earlier item and then their later one.
 pub type Exchanges { pub readonly valuation: Valuation, pub readonly offers: List<Offer> }
+
+Exchanges is Shown {
+  fn text(self) -> Text {
+    names = Names.new(@valuation)
+    text_of(@offers.map(offer => offer_line(names, offer.exchange, offer.block)))
+  }
+}
 
 pub fn exchanges_in(valuation: Valuation, bundles: [List<Size>]) -> Exchanges {
   market = Market.new(valuation, bundles)

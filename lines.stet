@@ -1,0 +1,48 @@
+// Puts exchanges into words, one line each.
+
+must only panic explicitly
+
+import unicode
+
+import ./market { Block, Exchange }
+import ./numbering { label, numbering_of }
+import ./valuation { Valuation }
+
+// What each recipient and item is called, which is the same as in a printed report.
+pub type Names { recipients: List<Text>, items: List<Text> }
+
+pub fn Names.new(valuation: Valuation) -> Names {
+  numbering = numbering_of(valuation)
+  Names {
+    recipients: List.filled_by(
+      valuation.recipients.size,
+      at => label(valuation.recipients[at], at, numbering.recipients),
+    ),
+    items: List.filled_by(
+      valuation.items.size,
+      at => label(valuation.items[at].name, at, numbering.items),
+    ),
+  }
+}
+
+pub fn exchange_line(names: Names, exchange: Exchange) -> Text {
+  giver = names.recipients[exchange.giver]
+  receiver = names.recipients[exchange.receiver]
+  in_return: Text = if exchange.in_return is some(item) { " for {names.items[item]}" } else { "" }
+  "{giver} gives {names.items[exchange.item]} to {receiver}{in_return} "
+    + "({giver} +{exchange.giver_gain}, {receiver} +{exchange.receiver_gain})."
+}
+
+pub fn offer_line(names: Names, exchange: Exchange, block: Block?) -> Text {
+  line = exchange_line(names, exchange)
+  pair = block else return line
+  "{line} Blocked: {names.recipients[pair.viewer]} would envy {names.recipients[pair.holder]} "
+    + "by more than one item."
+}
+
+pub fn text_of(lines: [Text]) -> Text {
+  if lines.is_empty() { return "No exchanges.\n" }
+
+  // A table replaces control characters, so a name with a line break can't forge a line.
+  unicode.format_table(lines.map(line => [line]), [])
+}

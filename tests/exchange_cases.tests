@@ -1,0 +1,80 @@
+// Worked cases of listing exchanges and making them, as a user sees them.
+
+import envyfree { Division, Item, Report, Valuation }
+
+// Each item has a value for Ann, one for Bo and perhaps one for Cy.
+fn estate(items: [(Text, List<Int>)]) -> Valuation {
+  heirs: List<Text> = ["Ann", "Bo", "Cy"]
+  Valuation.new(heirs[..items[0].1.size], items.map(((name, values)) => Item { name, values }))
+}
+
+fn listed(division: Division) -> Text { "{division.report().exchanges()}" }
+
+test "a swap, and then an added item" {
+  division = Division.by_envy_cycles(estate([
+    ("the lamp", [1, 1]),
+    ("the clock", [2, 3]),
+    ("the rug", [1, 4]),
+  ]))
+  expect division.bundles() == [[0, 2], [1]]
+  line = "Bo gives the clock to Ann for the rug (Bo +1, Ann +1).\n"
+  expect listed(division) == line
+}
+
+test "a swap that's unfair to a third person is blocked" {
+  valuation = estate([("the lamp", [2, 1, 0]), ("the clock", [3, 3, 1]), ("the rug", [2, 0, 1])])
+  division = Division.from_bundles(valuation, [[0, 2], [], [1]])
+  expect listed(division)
+    == "Cy gives the clock to Ann for the rug (Cy +0, Ann +1). "
+      + "Blocked: Bo would envy Ann by more than one item.\n"
+}
+
+test "a gift sets off a trade" {
+  valuation = estate([("the lamp", [2, 1, 0]), ("the clock", [1, 2, 0])])
+  division = Division.from_bundles(valuation, [[1], [], [0]])
+  expect listed(division) == """
+    Cy gives the lamp to Ann (Cy +0, Ann +2). Blocked: Bo would envy Ann by more than one item.
+    Cy gives the lamp to Bo (Cy +0, Bo +1).
+    Cy gives the lamp to Ann for the clock (Cy +0, Ann +1).
+
+    """
+}
+
+test "an unfair audit has a list too, where a repeated name is numbered" {
+  valuation = estate([("chair", [0, 5]), ("table", [3, 3]), ("chair", [0, 1])])
+  report = Report.audit(valuation, [[0, 1, 2], []])
+  expect not report.is_fair()
+  expect "{report.exchanges()}" == """
+    Ann gives chair #0 to Bo (Ann +0, Bo +5).
+    Ann gives chair #2 to Bo (Ann +0, Bo +1). Blocked: Bo would envy Ann by more than one item.
+
+    """
+}
+
+test "an item that nobody wants isn't given away" {
+  division = Division.from_bundles(estate([("the lamp", [0, 0, 0])]), [[0], [], []])
+  expect division.report().exchanges().offers == []
+  expect listed(division) == "No exchanges.\n"
+}
+
+test "the largest gains are listed in full" {
+  most = Int.max_value()
+  report = Report.audit(estate([("the lamp", [1, most]), ("the clock", [most, 1])]), [[0], [1]])
+  expect "{report.exchanges()}"
+    == "Ann gives the lamp to Bo for the clock "
+      + "(Ann +9223372036854775806, Bo +9223372036854775806).\n"
+}
+
+test "recipients who look alike are numbered, and a name can't add a line" {
+  valuation = Valuation.new(
+    ["Sam", "sam\u{200f}", "C\ny"],
+    [Item { name: "la\u{202e}mp", values: [2, 1, 0] }, Item { name: "clo\tck", values: [1, 2, 0] }],
+  )
+  division = Division.from_bundles(valuation, [[1], [], [0]])
+  expect listed(division).replace("\u{fffd}", "?") == """
+    C?y #2 gives la?mp to Sam #0 (C?y #2 +0, Sam #0 +2). Blocked: sam #1 would envy Sam #0 by more than one item.
+    C?y #2 gives la?mp to sam #1 (C?y #2 +0, sam #1 +1).
+    C?y #2 gives la?mp to Sam #0 for clo?ck (C?y #2 +0, Sam #0 +1).
+
+    """
+}
