@@ -3,6 +3,7 @@
 must only panic explicitly
 
 import ./bundles { InvalidBundles, is_fault_in_bundles }
+import ./improving { Improvement, improve_shares }
 import ./lemmas
 import ./report { Report, report_on }
 import ./rules {
@@ -175,6 +176,10 @@ pub fn Division.add(edit self, take item: Item) fails InvalidValues {
   // The prover only just finds this by itself.
   proof settled_shares_have_no_loop(@shares, @valuation.items, position + 1)
 }
+
+// Makes the first helpful exchange that isn't blocked, trades away any loops, and starts again,
+// until no such exchange is left. This is the only call that splits bundles.
+pub fn Division.improve(edit self) -> Improvement { improve_shares(edit @shares, @valuation) }
 
 // Has a bundle for each recipient, which lists the positions of their items.
 pub fn Division.bundles(self) -> [List<Size>] {

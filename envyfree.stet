@@ -11,8 +11,10 @@ must only panic explicitly
 import ./bundles
 import ./division
 import ./exchanges
+import ./improving
 import ./market
 import ./report
+import ./shares
 import ./valuation
 
 pub type Item = valuation.Item
@@ -27,6 +29,10 @@ pub type Exchanges = exchanges.Exchanges
 pub type Offer = exchanges.Offer
 pub type Exchange = market.Exchange
 pub type Block = market.Block
+
+pub type Improvement = improving.Improvement
+pub type Step = improving.Step
+pub type Taking = shares.Taking
 
 pub type InvalidValues = valuation.InvalidValues
 pub type InvalidBundles = bundles.InvalidBundles

@@ -1,4 +1,4 @@
-// Puts exchanges into words, one line each.
+// Puts exchanges and trades into words, one line each.
 
 must only panic explicitly
 
@@ -6,6 +6,7 @@ import unicode
 
 import ./market { Block, Exchange }
 import ./numbering { label, numbering_of }
+import ./shares { Taking }
 import ./valuation { Valuation }
 
 // What each recipient and item is called, which is the same as in a printed report.
@@ -38,6 +39,14 @@ pub fn offer_line(names: Names, exchange: Exchange, block: Block?) -> Text {
   pair = block else return line
   "{line} Blocked: {names.recipients[pair.viewer]} would envy {names.recipients[pair.holder]} "
     + "by more than one item."
+}
+
+pub fn trade_line(names: Names, takings: [Taking]) -> Text {
+  "Bundles change hands: {takings.map(taking => taking_clause(names, taking)).join("; ")}."
+}
+
+fn taking_clause(names: Names, taking: Taking) -> Text {
+  "{names.recipients[taking.taker]} takes {names.recipients[taking.from]}'s (+{taking.gain})"
 }
 
 pub fn text_of(lines: [Text]) -> Text {

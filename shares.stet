@@ -5,6 +5,7 @@ must only panic explicitly
 import ./bundles { bundle_worth }
 import ./lemmas
 import ./loops { find_loop, is_envied, is_loop, is_square, is_unenvied, is_untangled }
+import ./market { Exchange }
 import ./rules {
   gives_each_once, has_envy_loop, is_fair, is_handed_out, is_next_receiver, is_traded,
   keeps_or_gains, nobody_loses, value_of, worth_of,
@@ -15,6 +16,9 @@ import ./valuation { Item, Valuation }
 // up to date so that handing out an item never has to add up a bundle again.
 pub type Shares { pub readonly bundles: List<List<Size>>, pub readonly worths: List<List<i128>> }
   claim @worths.size == @bundles.size and is_square(@worths)
+
+// In a trade around a loop, `taker` gets the bundle that `from` had, and so gains that much.
+pub data Taking { taker: Size, from: Size, gain: i128 }
 
 // The table of worths is right for these items.
 pub spec fn Shares.is_priced(self, items: [Item]) -> Bool {
@@ -125,6 +129,18 @@ fn Shares.give(edit self, valuation: Valuation, receiver: Size, item: Size) {
   @bundles[receiver].push(item)
 }
 
+// Makes a gift or a swap.
+pub fn Shares.exchange(edit self, valuation: Valuation, exchange: Exchange) {
+  @replace_item(valuation, exchange.giver, exchange.item, exchange.in_return)
+  @replace_item(valuation, exchange.receiver, exchange.in_return, exchange.item)
+}
+
+fn Shares.replace_item(edit self, valuation: Valuation, holder: Size, lost: Size?, got: Size?) {
+  if lost is some(item) { @bundles[holder].retain(each => each != item) }
+  if got is some(item) { @bundles[holder].push(item) }
+  @worths[holder] = worths_to_everyone(valuation, @bundles[holder])
+}
+
 // Trades whole bundles around each loop of envy, until there's none.
 pub fn Shares.trade_away_loops(edit self, items: ProofOnly<List<Item>>) {
   proved require @is_priced(items)
@@ -142,8 +158,20 @@ pub fn Shares.trade_away_loops(edit self, items: ProofOnly<List<Item>>) {
   }
 }
 
+// Says who would take whose bundle in a trade around the circle, in the order of the recipients.
+pub fn Shares.takings(self, circle: [Size]) -> List<Taking> {
+  var takings = List<Taking>()
+  for taker in 0..@bundles.size {
+    at = circle.find(taker) else continue
+    from = circle[if at == 0 { circle.size - 1 } else { at - 1 }]
+    takings.push(Taking { taker, from, gain: @worths[from][taker] - @worths[taker][taker] })
+  }
+
+  takings
+}
+
 // Gives everyone in the circle the bundle that they envy.
-fn Shares.trade(edit self, circle: [Size], items: ProofOnly<List<Item>>) {
+pub fn Shares.trade(edit self, circle: [Size], items: ProofOnly<List<Item>>) {
   proved require @is_priced(items)
   proved require is_loop(@worths, circle) and circle.all_distinct(member => member)
   claim @is_priced(items) and is_permutation(@bundles, old @bundles)

@@ -40,7 +40,7 @@ pub fn unfair_pairs(rows: Rows, bundles: Bundles) -> List<(Int, Int)> {
 fn plain_is_fair(rows: Rows, bundles: Bundles) -> Bool { unfair_pairs(rows, bundles).is_empty() }
 
 // Keeps dropping whoever envies none of the rest. Only a loop can leave anyone in.
-fn has_loop(rows: Rows, bundles: Bundles) -> Bool {
+pub fn has_loop(rows: Rows, bundles: Bundles) -> Bool {
   var left = everyone(rows)
   for _ in rows {
     left = left.filter(viewer => left.any(holder => envies(rows, bundles, viewer, holder)))
@@ -73,7 +73,7 @@ fn expect_true_report(rows: Rows, report: Report) {
   expect report.is_fair() == plain_is_fair(rows, report.bundles)
 }
 
-fn expect_promises(rows: Rows, division: Division) {
+pub fn expect_promises(rows: Rows, division: Division) {
   bundles = copy division.bundles()
   given = bundles.flat_map(bundle => bundle).sorted()
   expect given == List.filled_by(division.valuation.items.size, item => Size(item))
@@ -83,7 +83,7 @@ fn expect_promises(rows: Rows, division: Division) {
 
 // Adds the items that the division doesn't have yet, and checks who gets each. Returns how many of
 // them set off a trade.
-fn add_the_rest(rows: Rows, edit division: Division) -> Int {
+pub fn add_the_rest(rows: Rows, edit division: Division) -> Int {
   var trades = 0
   for item in division.valuation.items.size..rows[0].size {
     var given = copy division.bundles()
@@ -109,7 +109,7 @@ fn add_the_rest(rows: Rows, edit division: Division) -> Int {
   trades
 }
 
-fn first_items(rows: Rows, count: Int) -> Rows { rows.map(row => copy row[..count]) }
+pub fn first_items(rows: Rows, count: Int) -> Rows { rows.map(row => copy row[..count]) }
 
 // Checks both methods, and that items can be added after the first `picked` were picked by turns.
 fn expect_both_methods(rows: Rows, picked: Int) -> Int {
