@@ -5,7 +5,7 @@ must only panic explicitly
 import ./lines { Names, exchange_line, text_of, trade_line }
 import ./loops { find_loop }
 import ./market { Exchange, Market }
-import ./search { first_unblocked }
+import ./search { Search }
 import ./shares { Shares, Taking }
 import ./valuation { Valuation }
 
@@ -27,13 +27,14 @@ Improvement is Shown {
 }
 
 pub fn improve_shares(edit shares: Shares, valuation: Valuation) -> Improvement {
+  var search = Search.new(valuation.items.size)
   var steps = List<Step>()
   loop {
     if find_loop(shares.worths) is some(circle) {
       steps.push(:trade(shares.takings(circle)))
       shares.trade(circle, proof_only(valuation.items))
     } else {
-      exchange = first_unblocked(Market.new(valuation, shares.bundles)) else break
+      exchange = search.first_unblocked(Market.new(valuation, shares.bundles)) else break
       steps.push(:exchange(exchange))
       shares.exchange(valuation, exchange)
     }

@@ -164,3 +164,16 @@ test "improving follows the rules through long loops, and several loops in a row
 
   expect long_loops > 0 and loops_in_a_row > 0
 }
+
+// The drawn estates are small, so they wouldn't show a search that goes stale over many steps.
+test "improving follows the rules over many steps that each come after blocked swaps" {
+  set_time_limit(120s)
+  rows = List.filled_by(4, recipient => List.filled_by(130, item => {
+    first_half = [130 - item, 130 - item, 65, 65]
+    second_half = [1000 - item, item + 1, 1000 - item, 65]
+    if item < 65 { first_half[recipient] } else { second_half[recipient] }
+  }))
+
+  var division = Division.by_envy_cycles(valuation_of(rows))
+  expect expect_improved(rows, edit division).size > 50
+}
