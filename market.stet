@@ -2,6 +2,7 @@
 
 must only panic explicitly
 
+import ./bundles { bundle_worth }
 import ./valuation { Valuation }
 
 // The giver hands `item` to the receiver. In a swap they get a later item `in_return`, and in a
@@ -19,29 +20,26 @@ pub data Exchange {
 // several such pairs, it's the one with the first viewer, and then the first holder.
 pub data Block { viewer: Size, holder: Size }
 
-// One bundle's worth to one recipient, and the values of its two best items, or 0 where it has too
-// few. If the best item is given away, the other takes its place.
-data Appraisal { worth: i128, best: Int, second_best: Int }
+// How far a recipient prefers a bundle to their own: as it is, without its best item, and without
+// its best two. They envy it by more than one item if `less_one` is above 0.
+pub data Gap { whole: i128, less_one: i128, less_two: i128 }
 
-// A division as it stands, fair or not. `holders[item]` has the item, `appraisals[holder][viewer]`
-// is how the viewer sees the holder's bundle, and `is_content[viewer]` says that they envy nobody
-// by more than one item.
+// A division as it stands, fair or not. `holders[item]` has the item, `gaps[viewer][holder]` is how
+// the viewer sees the holder's bundle, and `is_content[viewer]` says that they envy nobody by more
+// than one item.
 pub type Market {
   pub readonly valuation: read Valuation,
   pub readonly bundles: [List<Size>],
   pub readonly holders: List<Size>,
-  appraisals: List<List<Appraisal>>,
+  pub readonly gaps: List<List<Gap>>,
   is_content: List<Bool>,
 }
 
 pub fn Market.new(valuation: Valuation, bundles: [List<Size>]) -> Market {
-  appraisals = bundles.map(bundle => appraisals_of(valuation, bundle))
-  is_content = List.filled_by(bundles.size, viewer => {
-    appraisals.all(row => row[viewer].worth - row[viewer].best <= appraisals[viewer][viewer].worth)
-  })
-
   holders = holders_of(bundles, valuation.items.size)
-  Market { valuation, bundles, holders, appraisals, is_content }
+  gaps = List.filled_by(bundles.size, viewer => gaps_of(valuation, viewer, bundles))
+  is_content = gaps.map(row => row.all(gap => gap.less_one <= 0))
+  Market { valuation, bundles, holders, gaps, is_content }
 }
 
 fn holders_of(bundles: [List<Size>], item_count: Size) -> List<Size> {
@@ -53,11 +51,12 @@ fn holders_of(bundles: [List<Size>], item_count: Size) -> List<Size> {
   holders
 }
 
-fn appraisals_of(valuation: Valuation, bundle: [Size]) -> List<Appraisal> {
-  List.filled_by(valuation.recipients.size, viewer => appraise(valuation, viewer, bundle))
+fn gaps_of(valuation: Valuation, viewer: Size, bundles: [List<Size>]) -> List<Gap> {
+  own = bundle_worth(valuation, viewer, bundles[viewer])
+  bundles.map(bundle => gap_of(valuation, viewer, bundle, own))
 }
 
-fn appraise(valuation: Valuation, viewer: Size, bundle: [Size]) -> Appraisal {
+fn gap_of(valuation: Valuation, viewer: Size, bundle: [Size], own: i128) -> Gap {
   var worth: i128 = 0, best = 0, second_best = 0
   for item in bundle {
     value = valuation.items[item].values[viewer]
@@ -66,7 +65,8 @@ fn appraise(valuation: Valuation, viewer: Size, bundle: [Size]) -> Appraisal {
     best = max(best, value)
   }
 
-  Appraisal { worth, best, second_best }
+  whole = worth - own
+  Gap { whole, less_one: whole - best, less_two: whole - best - second_best }
 }
 
 // What an item, or nothing, is worth to the viewer.
@@ -112,25 +112,26 @@ pub fn Market.block(self, exchange: Exchange) -> Block? {
 }
 
 // Returns the first whom the viewer would envy by more than one item, after a helpful exchange.
-pub fn Market.first_too_envied(self, exchange: Exchange, viewer: Size) -> Size? {
+fn Market.first_too_envied(self, exchange: Exchange, viewer: Size) -> Size? {
   // The viewer loses nothing, so any new envy is of one of the two bundles that change.
   if @is_content[viewer] {
     first = min(exchange.giver, exchange.receiver)
     second = max(exchange.giver, exchange.receiver)
-    if @is_too_envied(exchange, viewer, first) { return first }
-    if @is_too_envied(exchange, viewer, second) { return second }
+    if @excess(exchange, viewer, first) > 0 { return first }
+    if @excess(exchange, viewer, second) > 0 { return second }
     return none
   }
 
   for holder in 0..@bundles.size {
-    if @is_too_envied(exchange, viewer, holder) { return holder }
+    if @excess(exchange, viewer, holder) > 0 { return holder }
   }
 
   none
 }
 
-fn Market.is_too_envied(self, exchange: Exchange, viewer: Size, holder: Size) -> Bool {
-  seen = @appraisals[holder][viewer]
+// Returns how far the viewer would prefer the holder's bundle without its best item, straight after
+// the exchange.
+pub fn Market.excess(self, exchange: Exchange, viewer: Size, holder: Size) -> i128 {
   given = @value(viewer, exchange.item)
   returned = @value(viewer, exchange.in_return)
   (lost, got) = if holder == exchange.giver {
@@ -141,9 +142,10 @@ fn Market.is_too_envied(self, exchange: Exchange, viewer: Size, holder: Size) ->
     (0, 0)
   }
 
-  best_kept = if lost == seen.best { seen.second_best } else { seen.best }
-  seen.worth - lost + got - max(best_kept, got)
-    > @appraisals[viewer][viewer].worth + exchange.gain_of(viewer)
+  // The best item is then either the new one, or the best of those that were kept.
+  gap = @gaps[viewer][holder]
+  less_best_kept = max(gap.less_one - lost, gap.less_two)
+  min(gap.whole - lost, less_best_kept + got) - exchange.gain_of(viewer)
 }
 
 fn Exchange.gain_of(self, recipient: Size) -> Int {

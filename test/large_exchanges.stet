@@ -6,7 +6,7 @@ const recipient_count = 10
 const item_count = 1000
 
 // A shape has a word for each equal part of the items, with a letter for each recipient's taste.
-// The last four came from a search for many steps that each come after many blocked swaps.
+// The last six came from a search for many steps that each come after many blocked swaps.
 const shapes: List<Text> = [
   "rrrrrrrrrr",
   "ududududud",
@@ -15,6 +15,8 @@ const shapes: List<Text> = [
   "RdUdRdURUU cccRcRccRc",
   "ddd===ddDc DrD=D=r=Dr",
   "dddd==dd=d r=D=D==D== xrrxrrUrcr",
+  "ddd====dD= DuD=D=rDDr",
+  "d==rUu=00= d==0ddduuR",
 ]
 
 fn value_by_taste(taste: u8, item: Int, common: Int, edit rng: random.Rng) -> Int {
