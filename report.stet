@@ -103,7 +103,13 @@ pub fn Report.is_fair(self) -> Bool {
 }
 
 // Lists every gift or swap by which neither of the two loses and at least one gains.
-pub fn Report.exchanges(self) -> Exchanges { exchanges_in(@valuation, @bundles) }
+pub fn Report.exchanges(self) -> Exchanges {
+  claim result.valuation == @valuation and result.are_those_of(@bundles)
+  claim terminates
+  claim never panics
+
+  exchanges_in(@valuation, @bundles)
+}
 
 // Lists the bundles, then the table of worths, then each envy with the item that it comes down to.
 Report is Shown {

@@ -1,0 +1,95 @@
+// What an exchange does to the bundles and their worths. Nothing here is compiled.
+
+import ./exchange_rules { after_exchange, is_helpful, replaced, value_or_zero }
+import ./market { Exchange }
+import ./rules { best_value, times_given, value_of, worth_of }
+import ./valuation { Item }
+
+// The value of a bundle's second best item, or 0 if it has none.
+pub spec fn second_value(items: [Item], viewer: Int, bundle: [Size]) -> Int {
+  claim 0 <= result <= best_value(items, viewer, bundle)
+
+  last = bundle.last() else return 0
+  rest = bundle[..bundle.size - 1]
+  max(
+    second_value(items, viewer, rest),
+    min(best_value(items, viewer, rest), value_of(items, viewer, last)),
+  )
+}
+
+// If the best item is given away, the second best takes its place.
+proof fn best_without(items: [Item], viewer: Int, bundle: [Size], at: Int) {
+  require 0 <= at < bundle.size
+
+  spec lost = value_of(items, viewer, bundle[at])
+  claim best_value(items, viewer, bundle.without(at))
+    == best_value(items, viewer, bundle) + min(lost, second_value(items, viewer, bundle)) - lost
+  claim lost == best_value(items, viewer, bundle) or lost <= second_value(items, viewer, bundle)
+
+  rest = bundle[..bundle.size - 1]
+  if at < rest.size {
+    best_without(items, viewer, rest, at)
+    prove bundle.without(at) == rest.without(at) + [bundle[rest.size]]
+  } else {
+    prove bundle.without(at) == rest
+  }
+}
+
+pub proof fn replacing_an_item(
+  items: [Item],
+  viewer: Int,
+  bundle: [Size],
+  lost: Size?,
+  got: Size?,
+) {
+  require if lost is some(item) { bundle.has(item) }
+
+  spec lost_value = value_or_zero(items, viewer, lost)
+  spec got_value = value_or_zero(items, viewer, got)
+  spec best_kept = best_value(items, viewer, bundle)
+    + min(lost_value, second_value(items, viewer, bundle))
+    - lost_value
+
+  claim worth_of(items, viewer, replaced(bundle, lost, got))
+    == worth_of(items, viewer, bundle) - lost_value + got_value
+  claim best_value(items, viewer, replaced(bundle, lost, got)) == max(best_kept, got_value)
+
+  if lost is some(item) and bundle.find(item) is some(at) {
+    best_without(items, viewer, bundle, at)
+  }
+}
+
+// Checks the stated gains against the bundles themselves, added up before and after.
+pub proof fn the_gains_are_true(
+  items: [Item],
+  bundles: [List<Size>],
+  exchange: Exchange,
+  viewer: Int,
+) {
+  require is_helpful(items, bundles, exchange) and 0 <= viewer < bundles.size
+  claim worth_of(items, viewer, after_exchange(bundles, exchange)[viewer])
+      - worth_of(items, viewer, bundles[viewer])
+    == if viewer == exchange.giver {
+      exchange.giver_gain
+    } else if viewer == exchange.receiver {
+      exchange.receiver_gain
+    } else {
+      0
+    }
+
+  replacing_an_item(items, viewer, bundles[exchange.giver], exchange.item, exchange.in_return)
+  replacing_an_item(items, viewer, bundles[exchange.receiver], exchange.in_return, exchange.item)
+}
+
+pub proof fn an_item_has_one_holder(bundles: [List<Size>], item: Size, holder: Int, other: Int) {
+  require 0 <= holder < bundles.size
+    and 0 <= other < bundles.size
+    and times_given(bundles, item) == 1
+  require bundles[holder].has(item) and bundles[other].has(item)
+  claim holder == other
+}
+
+pub proof fn an_item_has_a_holder(bundles: [List<Size>], item: Size) {
+  require times_given(bundles, item) == 1
+  claim any bundle in bundles { bundle.has(item) }
+}

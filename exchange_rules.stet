@@ -1,0 +1,99 @@
+// What an exchange is, and when it's helpful or blocked. Like rules.stet, this is never compiled.
+
+import ./market { Block, Exchange }
+import ./rules { best_value, is_fair, value_of, worth_of }
+import ./valuation { Item }
+
+pub spec fn value_or_zero(items: [Item], viewer: Int, item: Size?) -> Int {
+  if item is some(position) { value_of(items, viewer, position) } else { 0 }
+}
+
+// It's between two recipients, who hold what they hand over. A swap's giver has the earlier item.
+pub spec fn is_possible(bundles: [List<Size>], exchange: Exchange) -> Bool {
+  exchange.giver < bundles.size
+    and exchange.receiver < bundles.size
+    and exchange.giver != exchange.receiver
+    and bundles[exchange.giver].has(exchange.item)
+    and if exchange.in_return is some(later) {
+      exchange.item < later and bundles[exchange.receiver].has(later)
+    }
+}
+
+// The gains are as stated, neither of the two loses, and at least one gains.
+pub spec fn is_helpful(items: [Item], bundles: [List<Size>], exchange: Exchange) -> Bool {
+  Exchange { giver, receiver, item, in_return, giver_gain, receiver_gain } = exchange
+  is_possible(bundles, exchange)
+    and giver_gain == value_or_zero(items, giver, in_return) - value_of(items, giver, item)
+    and receiver_gain == value_of(items, receiver, item) - value_or_zero(items, receiver, in_return)
+    and giver_gain >= 0
+    and receiver_gain >= 0
+    and giver_gain + receiver_gain > 0
+}
+
+// A received item goes at the end of its bundle, and the others keep their order.
+pub spec fn replaced(bundle: [Size], lost: Size?, got: Size?) -> List<Size> {
+  kept = if lost is some(item) and bundle.find(item) is some(at) {
+    bundle.without(at)
+  } else {
+    bundle
+  }
+
+  if got is some(item) { kept + [item] } else { kept }
+}
+
+pub spec fn after_exchange(bundles: [List<Size>], exchange: Exchange) -> List<List<Size>> {
+  claim result.size == bundles.size
+
+  Exchange { giver, receiver, item, in_return, .. } = exchange
+  if giver >= bundles.size or receiver >= bundles.size { return bundles }
+  bundles
+    .with_item_at(giver, replaced(bundles[giver], item, in_return))
+    .with_item_at(receiver, replaced(bundles[receiver], in_return, item))
+}
+
+pub spec fn is_blocked(items: [Item], bundles: [List<Size>], exchange: Exchange) -> Bool {
+  not is_fair(items, after_exchange(bundles, exchange))
+}
+
+// How far the viewer prefers the holder's bundle to their own, once its best item is set aside.
+pub spec fn excess_of(items: [Item], bundles: [List<Size>], viewer: Int, holder: Int) -> Int {
+  if not (0 <= viewer < bundles.size and 0 <= holder < bundles.size) { return 0 }
+  worth_of(items, viewer, bundles[holder])
+    - best_value(items, viewer, bundles[holder])
+    - worth_of(items, viewer, bundles[viewer])
+}
+
+// There's a block exactly if the exchange is blocked. It names the first recipient who would envy
+// by more than one item, and the first whom they'd envy that much.
+pub spec fn is_rightly_marked(
+  items: [Item],
+  bundles: [List<Size>],
+  exchange: Exchange,
+  block: Block?,
+) -> Bool {
+  after = after_exchange(bundles, exchange)
+  (block is not none) == is_blocked(items, bundles, exchange)
+    and if block is some(first) {
+      excess_of(items, after, first.viewer, first.holder) > 0
+        and (every holder in 0..first.holder { excess_of(items, after, first.viewer, holder) <= 0 })
+        and every viewer in 0..first.viewer {
+          every holder in 0..after.size { excess_of(items, after, viewer, holder) <= 0 }
+        }
+    }
+}
+
+// Gifts come first, by their item, then with the receiver who gains most first, and in a tie the
+// one listed first. Swaps follow, by their earlier item and then their later one.
+pub spec fn comes_before(first: Exchange, second: Exchange) -> Bool {
+  if (first.in_return is none) != (second.in_return is none) { return first.in_return is none }
+  if first.item != second.item { return first.item < second.item }
+  if first.in_return is some(one) and second.in_return is some(other) { return one < other }
+  first.receiver_gain > second.receiver_gain
+    or (first.receiver_gain == second.receiver_gain and first.receiver < second.receiver)
+}
+
+pub spec fn is_in_order(exchanges: [Exchange]) -> Bool {
+  every later in 0..exchanges.size {
+    every earlier in 0..later { comes_before(exchanges[earlier], exchanges[later]) }
+  }
+}
