@@ -20,14 +20,17 @@ pub spec fn is_possible(bundles: [List<Size>], exchange: Exchange) -> Bool {
 }
 
 // The gains are as stated, neither of the two loses, and at least one gains.
-pub spec fn is_helpful(items: [Item], bundles: [List<Size>], exchange: Exchange) -> Bool {
+pub spec fn is_welcome(items: [Item], exchange: Exchange) -> Bool {
   Exchange { giver, receiver, item, in_return, giver_gain, receiver_gain } = exchange
-  is_possible(bundles, exchange)
-    and giver_gain == value_or_zero(items, giver, in_return) - value_of(items, giver, item)
+  giver_gain == value_or_zero(items, giver, in_return) - value_of(items, giver, item)
     and receiver_gain == value_of(items, receiver, item) - value_or_zero(items, receiver, in_return)
     and giver_gain >= 0
     and receiver_gain >= 0
     and giver_gain + receiver_gain > 0
+}
+
+pub spec fn is_helpful(items: [Item], bundles: [List<Size>], exchange: Exchange) -> Bool {
+  is_possible(bundles, exchange) and is_welcome(items, exchange)
 }
 
 // A received item goes at the end of its bundle, and the others keep their order.
@@ -95,5 +98,21 @@ pub spec fn comes_before(first: Exchange, second: Exchange) -> Bool {
 pub spec fn is_in_order(exchanges: [Exchange]) -> Bool {
   every later in 0..exchanges.size {
     every earlier in 0..later { comes_before(exchanges[earlier], exchanges[later]) }
+  }
+}
+
+pub spec fn is_first_unblocked(items: [Item], bundles: [List<Size>], exchange: Exchange) -> Bool {
+  is_helpful(items, bundles, exchange)
+    and not is_blocked(items, bundles, exchange)
+    and every other: Exchange {
+      if is_helpful(items, bundles, other) and comes_before(other, exchange) {
+        is_blocked(items, bundles, other)
+      }
+    }
+}
+
+pub spec fn are_all_blocked(items: [Item], bundles: [List<Size>]) -> Bool {
+  every exchange: Exchange {
+    if is_helpful(items, bundles, exchange) { is_blocked(items, bundles, exchange) }
   }
 }

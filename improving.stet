@@ -27,7 +27,7 @@ Improvement is Shown {
 }
 
 pub fn improve_shares(edit shares: Shares, valuation: Valuation) -> Improvement {
-  var search = Search.new(valuation.recipients.size, valuation.items.size)
+  var search = Search.new(valuation)
   var steps = List<Step>()
   loop {
     if find_loop(shares.worths) is some(circle) {
