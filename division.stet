@@ -3,6 +3,7 @@
 must only panic explicitly
 
 import ./bundles { InvalidBundles, is_fault_in_bundles }
+import ./exchange_rules { are_all_blocked }
 import ./improving { Improvement, improve_shares }
 import ./lemmas
 import ./report { Report, report_on }
@@ -11,6 +12,7 @@ import ./rules {
   is_handed_out, is_traded, nobody_loses,
 }
 import ./shares { Shares, settled_shares_have_no_loop }
+import ./step_rules { after_steps, are_true_steps }
 import ./turns { take_turns }
 import ./valuation { InvalidValues, Item, Valuation, is_fault_in_item, is_well_valued }
 
@@ -179,7 +181,24 @@ pub fn Division.add(edit self, take item: Item) fails InvalidValues {
 
 // Makes the first helpful exchange that isn't blocked, trades away any loops, and starts again,
 // until no such exchange is left. This is the only call that splits bundles.
-pub fn Division.improve(edit self) -> Improvement { improve_shares(edit @shares, @valuation) }
+pub fn Division.improve(edit self) -> Improvement {
+  claim @valuation == old @valuation and result.valuation == @valuation
+
+  // Nobody is worse off, and any helpful exchange that's left is blocked.
+  claim nobody_loses(@valuation.items, old @shares.bundles, @shares.bundles)
+  claim are_all_blocked(@valuation.items, @shares.bundles)
+
+  // Carried out in order on the old bundles, the steps give the new ones, with the gains stated.
+  claim are_true_steps(@valuation.items, old @shares.bundles, result.steps)
+  claim @shares.bundles == after_steps(old @shares.bundles, result.steps)
+
+  claim terminates
+  claim never panics
+
+  improvement = improve_shares(edit @shares, @valuation)
+  proof settled_shares_have_no_loop(@shares, @valuation.items, @valuation.items.size)
+  improvement
+}
 
 // Has a bundle for each recipient, which lists the positions of their items.
 pub fn Division.bundles(self) -> [List<Size>] {

@@ -1,8 +1,8 @@
 // What an exchange does to the bundles and their worths. Nothing here is compiled.
 
-import ./exchange_rules { after_exchange, is_helpful, replaced, value_or_zero }
+import ./exchange_rules { after_exchange, is_helpful, is_possible, replaced, value_or_zero }
 import ./market { Exchange }
-import ./rules { best_value, times_given, value_of, worth_of }
+import ./rules { best_value, gives_each_once, times_given, value_of, worth_of }
 import ./valuation { Item }
 
 // The value of a bundle's second best item, or 0 if it has none.
@@ -92,4 +92,25 @@ pub proof fn an_item_has_one_holder(bundles: [List<Size>], item: Size, holder: I
 pub proof fn an_item_has_a_holder(bundles: [List<Size>], item: Size) {
   require times_given(bundles, item) == 1
   claim any bundle in bundles { bundle.has(item) }
+}
+
+pub proof fn an_exchange_keeps_each_once(
+  bundles: [List<Size>],
+  exchange: Exchange,
+  item_count: Size,
+) {
+  require gives_each_once(bundles, item_count) and is_possible(bundles, exchange)
+  claim gives_each_once(after_exchange(bundles, exchange), item_count)
+
+  replacing_changes_two_counts(bundles[exchange.giver], exchange.item, exchange.in_return)
+  replacing_changes_two_counts(bundles[exchange.receiver], exchange.in_return, exchange.item)
+}
+
+proof fn replacing_changes_two_counts(bundle: [Size], lost: Size?, got: Size?) {
+  require if lost is some(item) { bundle.has(item) }
+  claim every item in replaced(bundle, lost, got) { bundle.has(item) or got == item }
+  claim every item: Size {
+    replaced(bundle, lost, got).count(each => each == item)
+      == bundle.count(each => each == item) - Int(lost == item) + Int(got == item)
+  }
 }

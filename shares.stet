@@ -3,6 +3,7 @@
 must only panic explicitly
 
 import ./bundles { bundle_worth }
+import ./exchange_rules { after_exchange, is_possible, replaced }
 import ./lemmas
 import ./loops { find_loop, is_envied, is_loop, is_square, is_unenvied, is_untangled }
 import ./market { Exchange }
@@ -10,6 +11,7 @@ import ./rules {
   gives_each_once, has_envy_loop, is_fair, is_handed_out, is_next_receiver, is_traded,
   keeps_or_gains, nobody_loses, value_of, worth_of,
 }
+import ./step_rules { are_true_takings, is_true_taking, taken_from }
 import ./valuation { Item, Valuation }
 
 // `worths[holder][viewer]` is what `bundles[holder]` is worth to the recipient `viewer`. It's kept
@@ -131,12 +133,27 @@ fn Shares.give(edit self, valuation: Valuation, receiver: Size, item: Size) {
 
 // Makes a gift or a swap.
 pub fn Shares.exchange(edit self, valuation: Valuation, exchange: Exchange) {
+  proved require @bundles.size == valuation.recipients.size and @is_priced(valuation.items)
+  proved require gives_each_once(@bundles, valuation.items.size) and is_possible(@bundles, exchange)
+  claim @bundles == after_exchange(old @bundles, exchange) and @is_priced(valuation.items)
+
   @replace_item(valuation, exchange.giver, exchange.item, exchange.in_return)
   @replace_item(valuation, exchange.receiver, exchange.in_return, exchange.item)
 }
 
 fn Shares.replace_item(edit self, valuation: Valuation, holder: Size, lost: Size?, got: Size?) {
-  if lost is some(item) { @bundles[holder].retain(each => each != item) }
+  proved require holder < @bundles.size == valuation.recipients.size and @is_priced(valuation.items)
+  proved require every item in @bundles[holder] { item < valuation.items.size }
+  proved require if lost is some(item) { @bundles[holder].has(item) }
+  proved require if got is some(item) { item < valuation.items.size }
+  claim @bundles == (old @bundles).with_item_at(holder, replaced(old @bundles[holder], lost, got))
+  claim @is_priced(valuation.items)
+
+  if lost is some(item) {
+    at = @bundles[holder].find(item) else panic("an item is only given by its holder")
+    @bundles[holder].remove(at)
+  }
+
   if got is some(item) { @bundles[holder].push(item) }
   @worths[holder] = worths_to_everyone(valuation, @bundles[holder])
 }
@@ -159,11 +176,31 @@ pub fn Shares.trade_away_loops(edit self, items: ProofOnly<List<Item>>) {
 }
 
 // Says who would take whose bundle in a trade around the circle, in the order of the recipients.
-pub fn Shares.takings(self, circle: [Size]) -> List<Taking> {
+pub fn Shares.takings(self, valuation: Valuation, circle: [Size]) -> List<Taking> {
+  spec items = valuation.items
+  proved require @is_priced(items) and is_loop(@worths, circle)
+  claim are_true_takings(items, @bundles, result)
+  claim every member in 0..@bundles.size { taken_from(result, member) == source_of(circle, member) }
+
   var takings = List<Taking>()
   for taker in 0..@bundles.size {
+    invariant every taking in takings {
+      taking.taker < taker
+        and taking.from == source_of(circle, taking.taker)
+        and is_true_taking(items, @bundles, taking)
+    }
+
+    invariant every later in 0..takings.size {
+      every earlier in 0..later { takings[earlier].taker < takings[later].taker }
+    }
+
+    invariant every member in circle {
+      member >= taker or any taking in takings { taking.taker == member }
+    }
+
     at = circle.find(taker) else continue
     from = circle[if at == 0 { circle.size - 1 } else { at - 1 }]
+    proof lemmas.worth_fits(items, taker, @bundles[taker])
     takings.push(Taking { taker, from, gain: @worths[from][taker] - @worths[taker][taker] })
   }
 
@@ -178,6 +215,7 @@ pub fn Shares.trade(edit self, circle: [Size], items: ProofOnly<List<Item>>) {
   claim @bundles.size == old @bundles.size and keeps_or_gains(items, old @bundles, @bundles)
   claim every viewer in 0..@worths.size { @worths[viewer][viewer] >= old @worths[viewer][viewer] }
   claim @worths[circle[0]][circle[0]] > old @worths[circle[0]][circle[0]]
+  claim every member, bundle in @bundles { bundle == old @bundles[source_of(circle, member)] }
 
   pass_along(edit @bundles, circle)
   pass_along(edit @worths, circle)
@@ -202,14 +240,14 @@ fn pass_along<T>(edit rows: List<List<T>>, circle: [Size]) {
 }
 
 // Whose bundle a recipient holds after a trade around the circle.
-spec fn source_of(circle: [Size], member: Int) -> Int {
+pub spec fn source_of(circle: [Size], member: Int) -> Int {
   at = circle.find_where(each => each == member) else return member
   circle[if at == 0 { circle.size - 1 } else { at - 1 }]
 }
 
-// Every trade raises what some recipients' own bundles are worth to them, and lowers nobody's. That
-// can't go on forever, which is why trading ends.
-spec fn room_to_gain(worths: [List<i128>]) -> Int {
+// Every trade or exchange raises what some recipients' own bundles are worth to them, and lowers
+// nobody's. That can't go on forever, which is why trading and improving end.
+pub spec fn room_to_gain(worths: [List<i128>]) -> Int {
   require is_square(worths)
   claim result >= 0
 
@@ -226,7 +264,7 @@ spec fn room_of(worths: [List<i128>], viewer: Int) -> Int {
   }
 }
 
-proof fn gains_use_up_room(before: [List<i128>], after: [List<i128>], winner: Size) {
+pub proof fn gains_use_up_room(before: [List<i128>], after: [List<i128>], winner: Size) {
   require is_square(before) and is_square(after) and winner < before.size == after.size
   require every viewer in 0..after.size { after[viewer][viewer] >= before[viewer][viewer] }
   require after[winner][winner] > before[winner][winner]
