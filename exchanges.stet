@@ -3,7 +3,7 @@
 must only panic explicitly
 
 import ./exchange_rules { is_helpful, is_in_order, is_rightly_marked }
-import ./lines { Names, offer_line, text_of }
+import ./lines { Names, can_name_block, can_name_exchange, offer_line, text_of }
 import ./market { Block, Exchange, Market }
 import ./rules { gives_each_once }
 import ./valuation { Valuation }
@@ -14,6 +14,10 @@ pub data Offer { exchange: Exchange, block: Block? }
 // Gifts come first, by their item and then with the keenest receiver first. Swaps follow, by their
 // earlier item and then their later one.
 pub type Exchanges { pub readonly valuation: Valuation, pub readonly offers: List<Offer> }
+  claim every offer in @offers {
+    can_name_exchange(offer.exchange, @valuation.recipients.size, @valuation.items.size)
+      and can_name_block(offer.block, @valuation.recipients.size)
+  }
 
 // The list has every helpful exchange and no other, in order, each rightly marked.
 pub spec fn Exchanges.are_those_of(self, bundles: [List<Size>]) -> Bool {
@@ -28,6 +32,9 @@ pub spec fn Exchanges.are_those_of(self, bundles: [List<Size>]) -> Bool {
 
 Exchanges is Shown {
   fn text(self) -> Text {
+    claim terminates
+    claim never panics
+
     names = Names.new(@valuation)
     text_of(@offers.map(offer => offer_line(names, offer.exchange, offer.block)))
   }

@@ -5,7 +5,7 @@ must only panic explicitly
 import ./exchange_lemmas { an_exchange_keeps_each_once, the_gains_are_true }
 import ./exchange_rules { are_all_blocked, is_first_unblocked }
 import ./lemmas
-import ./lines { Names, exchange_line, text_of, trade_line }
+import ./lines { Names, can_name_exchange, can_name_takings, exchange_line, text_of, trade_line }
 import ./loops { find_loop, is_loop }
 import ./market { Exchange, Market }
 import ./rules { gives_each_once, has_envy_loop, is_fair, nobody_loses }
@@ -20,9 +20,21 @@ pub type Step =
 
 // What one call of `Division.improve` did, in order.
 pub type Improvement { pub readonly valuation: Valuation, pub readonly steps: List<Step> }
+  claim every step in @steps { can_name_step(step, @valuation) }
+
+spec fn can_name_step(step: Step, valuation: Valuation) -> Bool {
+  match step {
+    :exchange(exchange) =>
+      can_name_exchange(exchange, valuation.recipients.size, valuation.items.size)
+    :trade(takings) => can_name_takings(takings, valuation.recipients.size)
+  }
+}
 
 Improvement is Shown {
   fn text(self) -> Text {
+    claim terminates
+    claim never panics
+
     names = Names.new(@valuation)
     text_of(@steps.map(step => match step {
       :exchange(exchange) => exchange_line(names, exchange)
@@ -49,6 +61,7 @@ pub fn improve_shares(edit shares: Shares, valuation: Valuation) -> Improvement 
     invariant search.is_valid(items, valuation.recipients.size)
     invariant are_true_steps(items, old shares.bundles, steps)
     invariant shares.bundles == after_steps(old shares.bundles, steps)
+    invariant every each in steps { can_name_step(each, valuation) }
     decreases room_to_gain(shares.worths)
 
     step = take_step(edit shares, valuation, edit search) else break

@@ -10,7 +10,7 @@ import ./shares { Taking }
 import ./valuation { Valuation }
 
 // What each recipient and item is called, which is the same as in a printed report.
-pub type Names { recipients: List<Text>, items: List<Text> }
+pub data Names { recipients: List<Text>, items: List<Text> }
 
 pub fn Names.new(valuation: Valuation) -> Names {
   numbering = numbering_of(valuation)
@@ -26,7 +26,24 @@ pub fn Names.new(valuation: Valuation) -> Names {
   }
 }
 
+// These say that each position has a name.
+pub spec fn can_name_exchange(exchange: Exchange, recipient_count: Int, item_count: Int) -> Bool {
+  max(exchange.giver, exchange.receiver) < recipient_count
+    and exchange.item < item_count
+    and if exchange.in_return is some(item) { item < item_count }
+}
+
+pub spec fn can_name_block(block: Block?, recipient_count: Int) -> Bool {
+  if block is some(pair) { max(pair.viewer, pair.holder) < recipient_count }
+}
+
+pub spec fn can_name_takings(takings: [Taking], recipient_count: Int) -> Bool {
+  every taking in takings { max(taking.taker, taking.from) < recipient_count }
+}
+
 pub fn exchange_line(names: Names, exchange: Exchange) -> Text {
+  proved require can_name_exchange(exchange, names.recipients.size, names.items.size)
+
   giver = names.recipients[exchange.giver]
   receiver = names.recipients[exchange.receiver]
   in_return: Text = if exchange.in_return is some(item) { " for {names.items[item]}" } else { "" }
@@ -35,6 +52,9 @@ pub fn exchange_line(names: Names, exchange: Exchange) -> Text {
 }
 
 pub fn offer_line(names: Names, exchange: Exchange, block: Block?) -> Text {
+  proved require can_name_exchange(exchange, names.recipients.size, names.items.size)
+  proved require can_name_block(block, names.recipients.size)
+
   line = exchange_line(names, exchange)
   pair = block else return line
   "{line} Blocked: {names.recipients[pair.viewer]} would envy {names.recipients[pair.holder]} "
@@ -42,10 +62,14 @@ pub fn offer_line(names: Names, exchange: Exchange, block: Block?) -> Text {
 }
 
 pub fn trade_line(names: Names, takings: [Taking]) -> Text {
+  proved require can_name_takings(takings, names.recipients.size)
+
   "Bundles change hands: {takings.map(taking => taking_clause(names, taking)).join("; ")}."
 }
 
 fn taking_clause(names: Names, taking: Taking) -> Text {
+  proved require max(taking.taker, taking.from) < names.recipients.size
+
   "{names.recipients[taking.taker]} takes {names.recipients[taking.from]}'s (+{taking.gain})"
 }
 

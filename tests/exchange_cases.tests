@@ -126,6 +126,24 @@ test "the largest gains are listed in full" {
       + "(Ann +9223372036854775806, Bo +9223372036854775806).\n"
 }
 
+test "a loop of three is printed in the order that the recipients are listed" {
+  valuation = Valuation.new(
+    ["Ann", "Bo", "Cy", "Di"],
+    [
+      Item { name: "the lamp", values: [1, 0, 9, 0] },
+      Item { name: "the clock", values: [Int.max_value(), 1, 0, 0] },
+      Item { name: "the rug", values: [0, 3, 4, 0] },
+    ],
+  )
+  var division = Division.from_bundles(valuation, [[0], [1], [], [2]])
+  expect "{division.improve()}" == """
+    Di gives the rug to Cy (Di +0, Cy +4).
+    Bundles change hands: Ann takes Bo's (+9223372036854775806); Bo takes Cy's (+2); Cy takes Ann's (+5).
+
+    """
+  expect division.bundles() == [[1], [2], [0], []]
+}
+
 test "recipients who look alike are numbered, and a name can't add a line" {
   valuation = Valuation.new(
     ["Sam", "sam\u{200f}", "C\ny"],
