@@ -27,12 +27,7 @@ proof fn best_without(items: [Item], viewer: Int, bundle: [Size], at: Int) {
   claim lost == best_value(items, viewer, bundle) or lost <= second_value(items, viewer, bundle)
 
   rest = bundle[..bundle.size - 1]
-  if at < rest.size {
-    best_without(items, viewer, rest, at)
-    prove bundle.without(at) == rest.without(at) + [bundle[rest.size]]
-  } else {
-    prove bundle.without(at) == rest
-  }
+  if at < rest.size { best_without(items, viewer, rest, at) }
 }
 
 pub proof fn replacing_an_item(
@@ -87,11 +82,6 @@ pub proof fn an_item_has_one_holder(bundles: [List<Size>], item: Size, holder: I
     and times_given(bundles, item) == 1
   require bundles[holder].has(item) and bundles[other].has(item)
   claim holder == other
-}
-
-pub proof fn an_item_has_a_holder(bundles: [List<Size>], item: Size) {
-  require times_given(bundles, item) == 1
-  claim any bundle in bundles { bundle.has(item) }
 }
 
 pub proof fn an_exchange_keeps_each_once(

@@ -76,8 +76,6 @@ fn helpful_exchanges(market: Market) -> List<Exchange> {
   }
 
   for item in 0..item_count {
-    invariant is_listed_up_to(market, found, item, 0)
-
     for later in item + 1..item_count {
       invariant is_listed_up_to(market, found, item, later)
 

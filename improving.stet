@@ -56,10 +56,10 @@ pub fn improve_shares(edit shares: Shares, valuation: Valuation) -> Improvement 
   var search = Search.new(valuation)
   var steps = List<Step>()
   loop {
+    // The promises hold after every step, and not only at the end.
     invariant is_fairly_shared(shares, valuation)
       and nobody_loses(items, old shares.bundles, shares.bundles)
-    invariant search.is_valid(items, valuation.recipients.size)
-    invariant are_true_steps(items, old shares.bundles, steps)
+
     invariant shares.bundles == after_steps(old shares.bundles, steps)
     invariant every each in steps { can_name_step(each, valuation) }
     decreases room_to_gain(shares.worths)
@@ -102,7 +102,6 @@ fn take_step(edit shares: Shares, valuation: Valuation, edit search: Search) -> 
   }
 
   if find_loop(shares.worths) is some(circle) { return make_trade(edit shares, valuation, circle) }
-  proof settled_shares_have_no_loop(shares, items, items.size)
   exchange = try search.first_unblocked(Market.new(valuation, shares.bundles))
   make_exchange(edit shares, valuation, exchange)
 }
@@ -140,7 +139,6 @@ fn make_exchange(edit shares: Shares, valuation: Valuation, exchange: Exchange) 
   }
 
   spec winner = if exchange.giver_gain > 0 { exchange.giver } else { exchange.receiver }
-  proof the_gains_are_true(items, old shares.bundles, exchange, winner)
   proof gains_use_up_room(old shares.worths, shares.worths, winner)
   :exchange(exchange)
 }

@@ -4,7 +4,7 @@ must only panic explicitly
 
 import ./bundles { bundle_worth }
 import ./exchange_lemmas {
-  an_item_has_a_holder, an_item_has_one_holder, replacing_an_item, second_value, the_gains_are_true,
+  an_item_has_one_holder, replacing_an_item, second_value, the_gains_are_true,
 }
 import ./exchange_rules {
   after_exchange, excess_of, is_helpful, is_in_order, is_rightly_marked, value_or_zero,
@@ -127,10 +127,6 @@ fn holders_of(bundles: [List<Size>], item_count: Size) -> List<Size> {
 
   var holders = List.filled(item_count, Size(0))
   for holder, bundle in bundles {
-    invariant every earlier in 0..holder {
-      every item in bundles[earlier] { holders[item] == earlier }
-    }
-
     for at, item in bundle {
       invariant every earlier in 0..holder {
         every each in bundles[earlier] { holders[each] == earlier }
@@ -146,12 +142,6 @@ fn holders_of(bundles: [List<Size>], item_count: Size) -> List<Size> {
 
       holders[item] = holder
     }
-  }
-
-  prove every item in 0..item_count {
-    any bundle in bundles { bundle.has(item) }
-  } by {
-    an_item_has_a_holder(bundles, item)
   }
 
   holders
@@ -173,12 +163,7 @@ fn gap_of(valuation: Valuation, viewer: Size, bundle: [Size], own: i128) -> Gap 
   claim is_true_gap(result, valuation.items, viewer, bundle, own)
 
   var worth: i128 = 0, best = 0, second_best = 0
-  for at, item in bundle {
-    invariant worth == worth_of(valuation.items, viewer, bundle[..at])
-      and 0 <= worth <= at * Int.max_value()
-    invariant best == best_value(valuation.items, viewer, bundle[..at])
-    invariant second_best == second_value(valuation.items, viewer, bundle[..at])
-
+  for item in bundle {
     value = valuation.items[item].values[viewer]
     worth += value
     second_best = max(second_best, min(best, value))

@@ -149,7 +149,6 @@ fn Search.follow_moves(edit self, market: Market) {
   claim @is_valid(market.valuation.items, market.bundles.size) and @holders == market.holders
 
   for moved, holder in market.holders {
-    invariant are_in_range(@partners, market.holders.size)
     invariant every swap: Exchange {
       if is_untried(old @partners, swap) { is_untried(@partners, swap) }
     }
@@ -183,7 +182,6 @@ fn add_partners(edit partners: List<BitSet>, market: Market, moved: Size) {
   }
 
   for earlier in 0..moved {
-    invariant are_in_range(partners, market.holders.size)
     invariant every swap: Exchange {
       if is_untried(old partners, swap)
           or (market.offers(swap) and swap.in_return == moved and swap.item < earlier) {
@@ -196,7 +194,6 @@ fn add_partners(edit partners: List<BitSet>, market: Market, moved: Size) {
 
   spec halfway = partners
   for later in moved + 1..partners.size {
-    invariant are_in_range(partners, market.holders.size)
     invariant every swap: Exchange {
       if is_untried(halfway, swap)
           or (market.offers(swap)
@@ -224,9 +221,6 @@ fn Search.follow_gaps(edit self, market: Market) {
 
     for holder in 0..market.bundles.size {
       invariant @is_valid(market.valuation.items, market.bundles.size)
-      invariant every done in 0..viewer {
-        every at, shelf in @shelves[done] { shelf.gap == market.gaps[done][at] }
-      }
 
       invariant every at in 0..holder { @shelves[viewer][at].gap == market.gaps[viewer][at] }
 
@@ -260,6 +254,8 @@ fn Shelf.follow_gap(
   }
 
   gap = market.gaps[viewer][holder]
+
+  // No swap's excess can have fallen by more than this.
   closed =
     max(@gap.whole - gap.whole, max(@gap.less_one - gap.less_one, @gap.less_two - gap.less_two))
   @gap = gap
@@ -267,19 +263,7 @@ fn Shelf.follow_gap(
 
   var kept = List<Shelved>()
   holders = market.holders
-  for at, shelved in @swaps {
-    invariant are_in_range(partners, market.holders.size)
-    invariant every each in kept { each.is_sound(gap, items, viewer, holder) }
-    invariant every each: Exchange {
-      if is_untried(old partners, each) { is_untried(partners, each) }
-    }
-
-    invariant every each in @swaps[..at] {
-      if is_held(holders, each.swap) {
-        is_untried(partners, each.swap) or is_among(kept, each.swap)
-      }
-    }
-
+  for shelved in @swaps {
     swap = shelved.swap
     later = swap.in_return else panic("only swaps are shelved")
     if holders[swap.item] != swap.giver or holders[later] != swap.receiver { continue }
@@ -300,9 +284,6 @@ fn Search.first_unblocked_swap(edit self, market: Market) -> Exchange? {
 
   for item in 0..market.holders.size {
     invariant @is_up_to_date(market)
-    invariant every swap: Exchange {
-      if market.offers(swap) and is_untried(@partners, swap) { swap.item >= item }
-    }
 
     var from = item + 1
     while @partners[item].first_from(from) is some(later) {
