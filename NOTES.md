@@ -40,3 +40,4 @@ None.
   other, such as a Latin and a Cyrillic "a", count as different.
 - A printed report replaces any control character in a name, so a name can't add a line to it. It
   also replaces characters that override the direction of text, and drops invisible direction marks.
+- A printed list of exchanges or of steps ends with a line break, as a printed report does.

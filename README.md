@@ -61,10 +61,12 @@ repeat. A value is any whole number from 0 up, and everyone may use their own sc
 | `Division.by_envy_cycles(valuation)` | Each item, in the order listed, goes to the one who values it most of those whom nobody envies. Whenever envy forms a loop, everyone in it takes the bundle they envy. |
 | `Division.from_bundles(valuation, bundles)` | Carries on from a division that was saved or made by hand, after trading away any loops. It fails with `InvalidBundles` or `Unfair` if that division breaks a promise. |
 | `division.add(item)` | Hands out one more item by envy cycles, however the division began. **Whole bundles may change hands.** It fails with `InvalidValues`. |
+| `division.improve()` | Makes gifts and swaps that hurt nobody, and returns them as an `Improvement`. It's the only call that splits bundles. |
 | `division.bundles()` | Has a list of items' positions for each recipient. `division.valuation` has the items. |
 | `division.report()` | Returns a `Report`. |
 | `Report.audit(valuation, bundles)` | Reports on any division, fair or not. It fails with `InvalidBundles` unless each recipient has a bundle and each item is in exactly one. |
 | `report.is_fair()` | Says whether all envy comes down to one item. |
+| `report.exchanges()` | Lists every helpful gift and swap, even in an unfair audit, as `Exchanges`. |
 | `report.views[viewer][holder]` | The table. A `View` has the `worth` of the holder's bundle to the viewer, as an i128, and the viewer's `envy`: `:no_envy`, `:up_to(item)` if it ends without that best item, or `:beyond(item)` if it doesn't. |
 | `"{report}"` | The text above. If the names of the items or of the recipients would leave any doubt, as with two chairs, each is followed by its position, as in `chair #3`. |
 
@@ -80,9 +82,66 @@ Ten recipients share three million items in a few seconds. With envy cycles, eac
 the square of the number of recipients: 500 recipients and 1,000 items take about a second, and
 1,500 recipients and 3,000 items nearly a minute.
 
+## Gifts and swaps
+A fair division can still be wasteful. An *exchange* between two recipients is a gift of one item, or
+a swap of one for one. It's *helpful* if by their own values neither loses and at least one gains.
+It's *blocked* if straight afterward anyone would envy by more than one item, even someone who
+already did. Exchanges among three people, or of several items for one, aren't sought, so a better
+division may remain.
+
+```stet
+Console.print("{division.report().exchanges()}")  // What could be done.
+Console.print("{division.improve()}")             // What was done.
+```
+
+`report.exchanges()` lists gifts first, by the item's position, then with the receiver who values it
+most first, and in a tie the one listed first. Swaps follow, by the earlier item's position and then
+the later's. A swap's giver is the holder of the earlier item.
+
+`division.improve()` makes the first of those that isn't blocked, trades away any loops, and starts
+again from the top, until all that are left are blocked. A received item goes at the end of its
+bundle. You can add items afterward, and improve again.
+
+| To read | What it has |
+|-|-|
+| `exchanges.offers` | An `Offer` for each helpful `exchange`. Its `block` is none, or a `Block` with the first `viewer` who would envy by more than one item, and the first `holder` whom they'd envy that much. |
+| `improvement.steps` | Each `Step` in order, which is `:exchange(exchange)`, or `:trade(takings)` for a loop. |
+| `Exchange` | The `giver`, the `receiver`, the `item`, the item `in_return` (none in a gift), the `giver_gain` and the `receiver_gain`. |
+| `Taking` | The `taker`, whom they took a bundle `from`, and their `gain`, as an i128. |
+
+The list and the steps print as lines like these, with names as in a printed report, or else as
+`No exchanges.`
+
+```text
+Bo gives the rug to Ann (Bo +0, Ann +3).
+Bo gives the clock to Ann for the rug (Bo +1, Ann +1).
+Cy gives the lamp to Ann (Cy +0, Ann +2). Blocked: Bo would envy Ann by more than one item.
+Bundles change hands: Ann takes Bo's (+1); Bo takes Ann's (+1).
+```
+
+**How the time grows.** Listing tries every pair of items, and checks each helpful exchange with
+every recipient. So its time and its memory grow with the square of the number of items, and its time
+with the number of recipients too.
+
+Each step of improving costs at least recipients × (items + recipients), and at worst about as much
+as listing. There are usually no more steps than about one for each item, so that time also grows
+with the square of the items. But where most swaps are blocked there can be over ten for each item,
+and the time has grown with the cube. These times are for divisions by envy cycles, and the last
+column is for values that came from a search for slow ones:
+
+| Recipients | Items | Listing | Improving, random values | Opposite tastes | Slow values |
+|-:|-:|-:|-:|-:|-:|
+| 10 | 1,000 | 0.04 s | 0.01 s | 0.1 s | 2 s |
+| 10 | 3,000 | 0.4 s | 0.04 s | 1 s | 46 s |
+| 100 | 1,000 | 0.2 s | 0.2 s | 1.5 s | 7 s |
+| 500 | 1,000 | 3 s | 3 s | 4 s | 26 s |
+
+With 10,000 items a list can have over ten million lines, and printing it takes gigabytes.
+
 ## What's proved
-For all inputs, against the definitions in rules.stet and wording.stet:
-- **The promises.** In every `Division`, however it was made and whatever has been added, each item
+For all inputs, against the definitions in rules.stet, wording.stet, exchange_rules.stet and
+step_rules.stet:
+- **The promises.** In every `Division`, however it was made, added to or improved, each item
   goes to exactly one recipient, nobody prefers another's bundle once its best item is set aside,
   and envy forms no loop.
 - **Adding an item.** It goes at the end of the bundle of someone whom nobody envied: the first of
@@ -99,14 +158,21 @@ For all inputs, against the definitions in rules.stet and wording.stet:
   with the names of their items, and the table has the right worth under the right names. There's
   one sentence for each envy and no other, with the right people, item and numbers, and the verdict
   is right. A number after a name is the right position, and a name that's repeated always has one.
+- **The list of exchanges.** `offers` has every helpful exchange once and no other, in the order
+  above, with the right gains. Each has a block exactly when it's blocked, which names the right pair.
+- **Improving.** Nobody is worse off, and every helpful exchange that's left is blocked. Carried out
+  in order on the old bundles, the steps give exactly the new ones, with the gains stated. Each
+  exchange is the first helpful one that isn't blocked, and is made only when envy forms no loop.
+  Each trade moves whole bundles to those who envied them, and lists its takers in order.
 - **Refusals.** Values and bundles are refused exactly when the table above says so, and the fault
   that's named is really there. `Unfair` names the first recipient who envies by more than one item,
   and the first whom they envy that much.
-- **Finishing.** Listing values, dividing, adding, auditing, `report()`, `is_fair()` and printing a
-  report always finish, and never panic or overflow, so long as memory lasts.
+- **Finishing.** Listing values, dividing, adding, improving, auditing, `report()`, `is_fair()`,
+  `exchanges()` and printing a report, a list or the steps always finish, and never panic or
+  overflow, so long as memory lasts.
 
-The proofs take the standard library and the `unicode` package on trust. None of these rules relies
-on the code checking its own answer as it runs.
+The proofs take the standard library and the `unicode` and `bitset` packages on trust. None of these
+rules relies on the code checking its own answer as it runs.
 
 ## What's only tested
 - Turning a report's words into the final text: numbering all three parts alike, lining up the
@@ -117,8 +183,13 @@ on the code checking its own answer as it runs.
   tests/unmistakable.tests checks that different divisions and envies don't read the same.
 - Which loop is traded first when there are several, which fault is named when values or bundles
   have several, and the wording of a refusal. These have only a few examples.
-- Large inputs, which test/large.stet runs through the built program. No proof says how long a call
-  takes.
+- The words, names and numbers in a printed list or printed steps, which tests/exchange_cases.tests
+  checks by examples.
+- That each trade in the steps is a single loop, and that improving trades loops just as
+  `from_bundles` would.
+- Large inputs, which the scripts in test/ run through the built program. No proof says how long a
+  call takes.
 
 tests/model.tests also compares both methods, the audit and the `Unfair` refusal with a slow,
 separate reading of the spec, in case a definition that the proofs use is itself wrong.
+tests/exchange_model.tests does the same for listing and improving.
