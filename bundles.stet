@@ -74,6 +74,13 @@ pub fn check_bundles(valuation: Valuation, bundles: [List<Size>]) fails InvalidB
   if is_given.find(false) is some(item) { fail :given_to_nobody(item) }
 }
 
+// Leaves an item out of a bundle, and moves each later item's position down by one.
+pub fn bundle_without(bundle: [Size], withdrawn: Size) -> List<Size> {
+  bundle
+    .filter(item => item != withdrawn)
+    .map(item => if item > withdrawn { Size(item - 1) } else { item })
+}
+
 // What a bundle is worth to one recipient. In an i128, no list of Ints is long enough to overflow.
 pub fn bundle_worth(valuation: Valuation, viewer: Size, bundle: [Size]) -> i128 {
   proved require viewer < valuation.recipients.size

@@ -1,8 +1,8 @@
-// A fair division, which stays fair as items are added to it.
+// A fair division, which stays fair as items are added to it or withdrawn from it.
 
 must only panic explicitly
 
-import ./bundles { InvalidBundles, is_fault_in_bundles }
+import ./bundles { InvalidBundles, bundle_without, is_fault_in_bundles }
 import ./exchange_rules { are_all_blocked }
 import ./improving { Improvement, improve_shares }
 import ./lemmas
@@ -37,6 +37,24 @@ pub data Unfair { viewer: Size, holder: Size }
 Unfair is Shown {
   fn text(self) -> Text {
     "recipient {@viewer} envies recipient {@holder} by more than one item"
+  }
+}
+
+// An item that has left a division, and the recipient who held it until then.
+pub data Withdrawal { item: Item, holder: Size }
+
+pub type RefusedWithdrawal =
+  | unknown_item(Int)
+  // Without the item, `viewer` would envy `holder` by more than one item. The pair is chosen as in
+  // Unfair.
+  | unfair(item: Size, viewer: Size, holder: Size)
+
+RefusedWithdrawal is Shown {
+  fn text(self) -> Text {
+    match self {
+      :unknown_item(item) => "there is no item {item}"
+      :unfair(item, viewer, holder) => "without item {item}, recipient {viewer} would envy recipient {holder} by more than one item"
+    }
   }
 }
 
@@ -113,14 +131,16 @@ pub fn Division.from_bundles(take valuation: Valuation, take bundles: List<List<
   claim terminates
   claim never panics
 
-  report = Report.audit(valuation, bundles)
+  check_fair(Report.audit(valuation, bundles))
+  settle(valuation, bundles)
+}
+
+fn check_fair(report: Report) fails Unfair {
   for viewer, row in report.views {
     if row.find_where(view => view.envy is :beyond(_)) is some(holder) {
       fail Unfair { viewer, holder }
     }
   }
-
-  settle(valuation, bundles)
 }
 
 // Makes a Division of bundles that are already fair.
@@ -177,6 +197,26 @@ pub fn Division.add(edit self, take item: Item) fails InvalidValues {
 
   // The prover only just finds this by itself.
   proof settled_shares_have_no_loop(@shares, @valuation.items, position + 1)
+}
+
+// Takes an item out of the list and out of its bundle, and moves each later item's position down by
+// one. It's refused if someone would then envy by more than one item. It may set off a trade of
+// whole bundles, so read `bundles()` again afterward.
+pub fn Division.withdraw(edit self, position: Int) -> Withdrawal fails RefusedWithdrawal {
+  if position < 0 or position >= @valuation.items.size { fail :unknown_item(position) }
+
+  // What would remain is built apart, so that a refusal changes nothing.
+  valuation = @valuation.without(position)
+  bundles = @shares.bundles.map(bundle => bundle_without(bundle, position))
+  check_fair(report_on(valuation, bundles)) catch unfair {
+    fail :unfair(item: position, viewer: unfair.viewer, holder: unfair.holder)
+  }
+
+  holder = @shares.bundles.find_where(bundle => bundle.has(position))
+    else panic("every item is in a bundle")
+  withdrawal = Withdrawal { item: @valuation.items[position], holder }
+  self = settle(valuation, bundles)
+  withdrawal
 }
 
 // Makes the first helpful exchange that isn't blocked, trades away any loops, and starts again,

@@ -20,6 +20,7 @@ import ./valuation
 pub type Item = valuation.Item
 pub type Valuation = valuation.Valuation
 pub type Division = division.Division
+pub type Withdrawal = division.Withdrawal
 
 pub type Report = report.Report
 pub type View = report.View
@@ -37,3 +38,4 @@ pub type Taking = shares.Taking
 pub type InvalidValues = valuation.InvalidValues
 pub type InvalidBundles = bundles.InvalidBundles
 pub type Unfair = division.Unfair
+pub type RefusedWithdrawal = division.RefusedWithdrawal

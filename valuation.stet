@@ -92,6 +92,15 @@ pub fn Valuation.add(edit self, take item: Item) fails InvalidValues {
   @items.push(item)
 }
 
+// The same recipients and items, less the item at this position.
+internal fn Valuation.without(self, position: Size) -> Valuation {
+  proved require position < @items.size
+
+  var items = copy @items
+  items.remove(position)
+  Valuation { recipients: @recipients, items }
+}
+
 fn check_values(item: Item, position: Size, recipient_count: Size) fails InvalidValues {
   claim succeeds == is_well_valued(item, recipient_count)
   claim if fails fault { is_fault_in_item(fault, item, position, recipient_count) }

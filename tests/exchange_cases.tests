@@ -3,7 +3,7 @@
 import envyfree { Division, Item, Report, Valuation }
 
 // Each item has a value for Ann, one for Bo and perhaps one for Cy.
-fn estate(items: [(Text, List<Int>)]) -> Valuation {
+pub fn estate(items: [(Text, List<Int>)]) -> Valuation {
   heirs: List<Text> = ["Ann", "Bo", "Cy"]
   Valuation.new(heirs[..items[0].1.size], items.map(((name, values)) => Item { name, values }))
 }
