@@ -10,7 +10,7 @@ import ./model {
   random_rows, unfair_pairs, worth,
 }
 
-fn holder_of(bundles: Bundles, item: Size) -> Size {
+pub fn holder_of(bundles: Bundles, item: Size) -> Size {
   bundles.find_where(bundle => bundle.has(item)) else panic("an item was lost")
 }
 
@@ -94,7 +94,7 @@ fn traded(rows: Rows, bundles: Bundles, takings: [Taking]) -> Bundles {
 }
 
 // Improves the division, and replays its steps beside the ones that the rules call for.
-fn expect_improved(rows: Rows, edit division: Division) -> List<Step> {
+pub fn expect_improved(rows: Rows, edit division: Division) -> List<Step> {
   var bundles = copy division.bundles(), at = 0
   steps = division.improve().steps
   loop {

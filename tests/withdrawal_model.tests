@@ -1,0 +1,97 @@
+// Compares withdrawing with a slow reading of its rules, which never renumbers a position. It finds
+// each item that remains by its name.
+
+import envyfree { Division, Item, Valuation, Withdrawal }
+import random
+
+import ../helpers { valuation_of }
+import ./exchange_model { expect_improved, holder_of }
+import ./model {
+  Bundles, Rows, everyone, expect_promises, has_loop, random_bundles, random_rows, unfair_pairs,
+}
+
+type Outcome = no_item | unfair | traded | kept
+
+fn rows_of(valuation: Valuation) -> Rows {
+  List.filled_by(valuation.recipients.size, each => valuation.items.map(item => item.values[each]))
+}
+
+// The items have to have different names.
+fn expect_withdrawn(edit division: Division, position: Int) -> Outcome {
+  before = copy division
+  items = before.valuation.items
+  item = items.get(position) else {
+    expect division.withdraw(position) fails :unknown_item(named) and named == position
+    expect "{division.report()}" == "{before.report()}"
+    return :no_item
+  }
+
+  remaining = Valuation.new(before.valuation.recipients, items.filter(each => each != item))
+  rows = rows_of(remaining)
+  bundles: Bundles = before.bundles().map(bundle => {
+    bundle.filter_map(at => remaining.items.find_where(each => each.name == items[at].name))
+  })
+
+  if unfair_pairs(rows, bundles).first() is some(pair) {
+    expect division.withdraw(position) fails :unfair(named, viewer, holder)
+      and named == position
+      and (viewer, holder) == pair
+    expect division.bundles() == before.bundles() and division.valuation.items == items
+    return :unfair
+  }
+
+  expect division.withdraw(position)
+    == Withdrawal { item, holder: holder_of(before.bundles(), position) }
+  expect division.valuation.recipients == remaining.recipients
+  expect division.valuation.items == remaining.items
+  expect_promises(rows, division)
+  if not has_loop(rows, bundles) {
+    expect division.bundles() == bundles
+    return :kept
+  }
+
+  // Loops are traded just as they are in a division made by hand.
+  expect division.bundles() == Division.from_bundles(remaining, bundles).bundles()
+  :traded
+}
+
+test "withdrawing follows the rules however a division began, between adding and improving" (
+  seed: u64,
+) {
+  var rng = random.new(seed)
+  rows = random_rows(edit rng)
+  by_hand = random_bundles(edit rng, rows.size, rows[0].size)
+  var division = if unfair_pairs(rows, by_hand).is_empty() {
+    Division.from_bundles(valuation_of(rows), by_hand)
+  } else if rng.below(2) == 0 {
+    Division.by_turns(valuation_of(rows))
+  } else {
+    Division.by_envy_cycles(valuation_of(rows))
+  }
+
+  for step in 0..20 {
+    match rng.below(8) {
+      0 => _ = expect_improved(rows_of(division.valuation), edit division)
+      1 | 2 => {
+        values = everyone(rows).map(_ => Int(rng.below(5)))
+        division.add(Item { name: "extra {step}", values })
+        expect_promises(rows_of(division.valuation), division)
+      }
+      else => _ = expect_withdrawn(edit division, rng.below(division.valuation.items.size + 2) - 1)
+    }
+  }
+}
+
+test "withdrawing follows the rules for all values of 0 to 2, with two recipients and four items" {
+  set_time_limit(120s)
+  var outcomes = Set<Outcome>()
+  for code in 0..3.pow(8) {
+    rows = List.filled_by(2, row => List.filled_by(4, item => code / 3.pow(row * 4 + item) % 3))
+    for position in 0..=4 {
+      var division = Division.by_envy_cycles(valuation_of(rows))
+      outcomes.add(expect_withdrawn(edit division, position))
+    }
+  }
+
+  expect outcomes == Set.of(Outcome.all)
+}
