@@ -25,8 +25,25 @@ fn audit(method: Str, division: Division, started: MonotonicTime) {
   Console.print("  {method}: {took}, and {"{report}".size} bytes of report")
 }
 
+// The first position moves all the others, and the last moves none.
+fn withdraw_some(take division: Division) {
+  count = division.valuation.items.size
+  for position in [count - 1, count / 2, 0] {
+    expected = copy division.valuation.items[position]
+    started = Clock.monotonic()
+    withdrawal = division.withdraw(position) catch refusal {
+      if refusal is not :unfair(_, _, _) { panic("{refusal}") }
+      Console.print("  refusing to withdraw item {position}: {Clock.monotonic() - started}")
+      continue
+    }
+
+    if withdrawal.item != expected { panic("the wrong item was withdrawn") }
+    audit("withdrawing item {position}", division, started)
+  }
+}
+
 fn main() {
-  for (recipients, items) in [(3, 1_000_000), (100, 10_000), (500, 1000)] {
+  for (recipients, items) in [(3, 1_000_000), (10, 100_000), (100, 10_000), (500, 1000)] {
     for spread in [10, 1_000_000] {
       Console.print("{recipients} recipients, {items} items, values {spread} apart")
       valuation = random_valuation(Size(recipients), Size(items), spread)
@@ -37,6 +54,7 @@ fn main() {
       var division = Division.by_envy_cycles(valuation)
       division.add(valuation.items[0])
       audit("envy cycles", division, started)
+      withdraw_some(division)
     }
   }
 }
