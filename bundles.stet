@@ -4,6 +4,7 @@ must only panic explicitly
 
 import ./rules { gives_each_once, times_given, worth_of }
 import ./valuation { Valuation }
+import ./withdrawal_rules { renumbered }
 
 pub type InvalidBundles =
   | wrong_bundle_count(expected: Size, found: Size)
@@ -76,6 +77,8 @@ pub fn check_bundles(valuation: Valuation, bundles: [List<Size>]) fails InvalidB
 
 // Leaves an item out of a bundle, and moves each later item's position down by one.
 pub fn bundle_without(bundle: [Size], withdrawn: Size) -> List<Size> {
+  claim result == renumbered(bundle, withdrawn)
+
   bundle
     .filter(item => item != withdrawn)
     .map(item => if item > withdrawn { Size(item - 1) } else { item })

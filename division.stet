@@ -8,13 +8,17 @@ import ./improving { Improvement, improve_shares }
 import ./lemmas
 import ./report { Report, report_on }
 import ./rules {
-  envies_beyond_one_item, gives_each_once, has_envy_loop, is_by_envy_cycles, is_by_turns, is_fair,
-  is_handed_out, is_traded, nobody_loses,
+  is_first_unfair_pair, gives_each_once, has_envy_loop, is_by_envy_cycles, is_by_turns, is_fair,
+  is_handed_out, is_traded, nobody_loses, value_of, worth_of, times_given,
 }
 import ./shares { Shares, settled_shares_have_no_loop }
 import ./step_rules { after_steps, are_true_steps }
 import ./turns { take_turns }
 import ./valuation { InvalidValues, Item, Valuation, is_fault_in_item, is_well_valued }
+import ./withdrawal_lemmas {
+  no_item_is_mistaken, only_the_holder_loses, withdrawing_keeps_each_once,
+}
+import ./withdrawal_rules { after_withdrawal, has_the_other_items }
 
 pub type Division { pub readonly valuation: Valuation, shares: Shares }
   claim @shares.bundles.size == @valuation.recipients.size
@@ -117,15 +121,7 @@ pub fn Division.from_bundles(take valuation: Valuation, take bundles: List<List<
       and gives_each_once(old bundles, items.size)
       and not is_fair(items, old bundles))
   claim if fails Unfair { viewer, holder } {
-    envies_beyond_one_item(items, old bundles, viewer, holder)
-      and (every earlier in 0..holder {
-        not envies_beyond_one_item(items, old bundles, viewer, earlier)
-      })
-      and every earlier in 0..viewer {
-        every other in 0..old bundles.size {
-          not envies_beyond_one_item(items, old bundles, earlier, other)
-        }
-      }
+    is_first_unfair_pair(items, old bundles, viewer, holder)
   }
 
   claim terminates
@@ -136,6 +132,11 @@ pub fn Division.from_bundles(take valuation: Valuation, take bundles: List<List<
 }
 
 fn check_fair(report: Report) fails Unfair {
+  claim succeeds == is_fair(report.valuation.items, report.bundles)
+  claim if fails Unfair { viewer, holder } {
+    is_first_unfair_pair(report.valuation.items, report.bundles, viewer, holder)
+  }
+
   for viewer, row in report.views {
     if row.find_where(view => view.envy is :beyond(_)) is some(holder) {
       fail Unfair { viewer, holder }
@@ -203,17 +204,74 @@ pub fn Division.add(edit self, take item: Item) fails InvalidValues {
 // one. It's refused if someone would then envy by more than one item. It may set off a trade of
 // whole bundles, so read `bundles()` again afterward.
 pub fn Division.withdraw(edit self, position: Int) -> Withdrawal fails RefusedWithdrawal {
+  spec items = old @valuation.items
+  spec before = old @shares.bundles
+
+  claim succeeds
+    == (0 <= position < items.size
+      and is_fair(items.without(position), after_withdrawal(before, position)))
+  claim if fails { self == old self }
+  claim if fails refusal {
+    match refusal {
+      :unknown_item(item) => item == position and not (0 <= position < items.size)
+      :unfair(item, viewer, holder) => item == position
+        and item < items.size
+        and is_first_unfair_pair(
+          items.without(item),
+          after_withdrawal(before, item),
+          viewer,
+          holder,
+        )
+    }
+  }
+
+  claim @valuation.recipients == old @valuation.recipients
+  claim if succeeds {
+    result.item == items[position]
+      and result.holder < before.size
+      and before[result.holder].has(position)
+      and @valuation.items == items.without(position)
+      and is_traded(@valuation.items, after_withdrawal(before, position), @shares.bundles)
+  }
+
+  // No other item is lost or mistaken for its neighbor, and no two that were together are parted.
+  claim if succeeds {
+    every earlier in before {
+      any bundle in @shares.bundles {
+        has_the_other_items(items, earlier, position, @valuation.items, bundle)
+      }
+    }
+  }
+
+  // Only the holder can be worse off, and by no more than the item was worth to them.
+  claim if succeeds {
+    every viewer in 0..before.size {
+      worth_of(items, viewer, before[viewer])
+          - worth_of(@valuation.items, viewer, @shares.bundles[viewer])
+        <= if viewer == result.holder { value_of(items, viewer, position) } else { 0 }
+    }
+  }
+
+  claim terminates
+  claim never panics
+
   if position < 0 or position >= @valuation.items.size { fail :unknown_item(position) }
 
   // What would remain is built apart, so that a refusal changes nothing.
   valuation = @valuation.without(position)
   bundles = @shares.bundles.map(bundle => bundle_without(bundle, position))
+  prove bundles == after_withdrawal(before, position)
+  proof withdrawing_keeps_each_once(before, position, items.size)
+  proof no_item_is_mistaken(items, before, position)
   check_fair(report_on(valuation, bundles)) catch unfair {
     fail :unfair(item: position, viewer: unfair.viewer, holder: unfair.holder)
   }
 
+  prove times_given(before, position) == 1
+  prove any bundle in before { bundle.has(position) }
   holder = @shares.bundles.find_where(bundle => bundle.has(position))
     else panic("every item is in a bundle")
+  proof only_the_holder_loses(items, before, position, holder)
   withdrawal = Withdrawal { item: @valuation.items[position], holder }
   self = settle(valuation, bundles)
   withdrawal

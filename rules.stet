@@ -72,6 +72,21 @@ pub spec fn envies_beyond_one_item(
     }
 }
 
+// The viewer is the first recipient who envies by more than one item, and the holder is the first
+// whom they envy that much.
+pub spec fn is_first_unfair_pair(
+  items: [Item],
+  bundles: [List<Size>],
+  viewer: Int,
+  holder: Int,
+) -> Bool {
+  envies_beyond_one_item(items, bundles, viewer, holder)
+    and (every earlier in 0..holder { not envies_beyond_one_item(items, bundles, viewer, earlier) })
+    and every earlier in 0..viewer {
+      every other in 0..bundles.size { not envies_beyond_one_item(items, bundles, earlier, other) }
+    }
+}
+
 // By their own values, everyone's bundle is worth at least as much as the one they had before.
 pub spec fn nobody_loses(items: [Item], before: [List<Size>], after: [List<Size>]) -> Bool {
   before.size == after.size and every viewer in 0..after.size {

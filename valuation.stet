@@ -95,6 +95,7 @@ pub fn Valuation.add(edit self, take item: Item) fails InvalidValues {
 // The same recipients and items, less the item at this position.
 internal fn Valuation.without(self, position: Size) -> Valuation {
   proved require position < @items.size
+  claim result.recipients == @recipients and result.items == @items.without(position)
 
   var items = copy @items
   items.remove(position)
