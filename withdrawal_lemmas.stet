@@ -69,7 +69,6 @@ pub proof fn only_the_holder_loses(
       == if viewer == holder { value_of(items, viewer, withdrawn) } else { 0 }
   } by {
     only_the_withdrawn_value_is_lost(items, viewer, bundle, withdrawn)
-    prove times_given(bundles, withdrawn) == 1
     if bundle.has(withdrawn) { an_item_has_one_holder(bundles, withdrawn, holder, viewer) }
     prove bundle.count(each => each == withdrawn) <= times_given(bundles, withdrawn)
     prove bundle.count(each => each == withdrawn) == Int(viewer == holder)
