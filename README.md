@@ -3,7 +3,8 @@
 A Stet package that shares indivisible items among people who value them differently, such as heirs
 dividing a household. Every item goes to exactly one recipient, and by their own values, nobody
 prefers another's bundle once its best item is set aside. (Economists call that *envy-free up to one
-item*, or EF1.) The report names that item, and the promise still holds as more items are added.
+item*, or EF1.) The report names that item, and the promise still holds as items are added or
+withdrawn.
 
 ## Using it
 Add this folder to your project with `stet add PATH/TO/FOLDER fair/envyfree`, and then:
@@ -61,6 +62,7 @@ repeat. A value is any whole number from 0 up, and everyone may use their own sc
 | `Division.by_envy_cycles(valuation)` | Each item, in the order listed, goes to the one who values it most of those whom nobody envies. Whenever envy forms a loop, everyone in it takes the bundle they envy. |
 | `Division.from_bundles(valuation, bundles)` | Carries on from a division that was saved or made by hand, after trading away any loops. It fails with `InvalidBundles` or `Unfair` if that division breaks a promise. |
 | `division.add(item)` | Hands out one more item by envy cycles, however the division began. **Whole bundles may change hands.** It fails with `InvalidValues`. |
+| `division.withdraw(position)` | Takes one item out, however the division began, and returns it as a `Withdrawal`. **Later items' positions go down by one, and whole bundles may change hands.** It fails with `RefusedWithdrawal`. |
 | `division.improve()` | Makes gifts and swaps that hurt nobody, and returns them as an `Improvement`. It's the only call that splits bundles. |
 | `division.bundles()` | Has a list of items' positions for each recipient. `division.valuation` has the items. |
 | `division.report()` | Returns a `Report`. |
@@ -81,6 +83,41 @@ numbers in its row of the printed table. For such names, draw the table yourself
 Ten recipients share three million items in a few seconds. With envy cycles, each item costs at least
 the square of the number of recipients: 500 recipients and 1,000 items take about a second, and
 1,500 recipients and 3,000 items nearly a minute.
+
+## Withdrawing an item
+If an item turns out to be sold, broken or someone else's, withdraw it by its position:
+
+```stet
+sold = division.withdraw(1) catch refusal {
+  Console.print("Refused: {refusal}")
+  return
+}
+
+Console.print("Tell {division.valuation.recipients[sold.holder]} about {sold.item.name}.")
+```
+
+The `Withdrawal` has the `item`, with its name and values, and the position of the `holder` who had
+it. The item leaves that bundle and `division.valuation.items`, and each later item's position goes
+down by one in the list and in every bundle. The other items keep their order, and every recipient
+stays, even with nothing. A report made earlier still shows the item.
+
+Withdrawing makes no gifts or swaps. But the holder may now envy others, and if that closes a loop,
+everyone in it takes the bundle they envy, as after `add`. So read `bundles()` again afterward. The
+`holder` is whoever had the item before any such trade.
+
+A refusal changes nothing, and is one of these:
+
+| `RefusedWithdrawal` | When | It prints as |
+|-|-|-|
+| `:unknown_item(position)` | No item has that position. | `there is no item 3` |
+| `:unfair(item, viewer, holder)` | Without the item, and before any trade, `viewer` would envy `holder` by more than one item. It names the first such viewer, and the first whom they'd envy that much. | `without item 1, recipient 0 would envy recipient 1 by more than one item` |
+
+So an item that's really gone can be refused, because what's left wouldn't be fair. If several items
+are gone, try the others first. Otherwise some other item has to move: list the items that remain,
+and either divide them afresh or give `from_bundles` a division that you've mended by hand.
+
+With ten recipients, a withdrawal takes about 0.03 s for 100,000 items. It copies the items, so its
+time and memory grow with their number.
 
 ## Gifts and swaps
 A fair division can still be wasteful. An *exchange* between two recipients is a gift of one item, or
@@ -139,15 +176,20 @@ column is for values that came from a search for slow ones:
 With 10,000 items a list can have over ten million lines, and printing it takes gigabytes.
 
 ## What's proved
-For all inputs, against the definitions in rules.stet, wording.stet, exchange_rules.stet and
-step_rules.stet:
-- **The promises.** In every `Division`, however it was made, added to or improved, each item
-  goes to exactly one recipient, nobody prefers another's bundle once its best item is set aside,
-  and envy forms no loop.
+For all inputs, against the definitions in rules.stet, wording.stet, exchange_rules.stet,
+step_rules.stet and withdrawal_rules.stet:
+- **The promises.** In every `Division`, however it was made or changed, each item goes to exactly
+  one recipient, nobody prefers another's bundle once its best item is set aside, and envy forms no
+  loop.
 - **Adding an item.** It goes at the end of the bundle of someone whom nobody envied: the first of
   them who values it most. Every bundle stays whole, and none changes hands unless envy then forms
   a loop. Whoever's bundle is traded gets one that they envied, and nobody is worse off than before
   the item came. A refused item changes nothing.
+- **Withdrawing an item.** The call returns the item at that position and the recipient who held it.
+  The list and the bundles lose just that item, and each bundle has the same other items in the same
+  order. No bundle changes hands unless envy then forms a loop, and whoever's is traded gets one that
+  they envied. Only the holder can be worse off, and by no more than the item was worth to them. A
+  withdrawal is refused exactly when its table says so, for a true reason, and then changes nothing.
 - **Dividing.** `by_envy_cycles` hands out each item in that way, in the order listed. In `by_turns`
   the recipients go round in order, and each takes their favorite of what's left, or in a tie the
   one listed first. `from_bundles` changes the bundles only by the same kind of trade.
@@ -164,12 +206,12 @@ step_rules.stet:
   in order on the old bundles, the steps give exactly the new ones, with the gains stated. Each
   exchange is the first helpful one that isn't blocked, and is made only when envy forms no loop.
   Each trade moves whole bundles to those who envied them, and lists its takers in order.
-- **Refusals.** Values and bundles are refused exactly when the table above says so, and the fault
-  that's named is really there. `Unfair` names the first recipient who envies by more than one item,
-  and the first whom they envy that much.
-- **Finishing.** Listing values, dividing, adding, improving, auditing, `report()`, `is_fair()`,
-  `exchanges()` and printing a report, a list or the steps always finish, and never panic or
-  overflow, so long as memory lasts.
+- **Refusals.** Values and bundles are refused exactly when the table of calls says so, and the
+  fault that's named is really there. `Unfair` names the first recipient who envies by more than one
+  item, and the first whom they envy that much.
+- **Finishing.** Listing values, dividing, adding, withdrawing, improving, auditing, `report()`,
+  `is_fair()`, `exchanges()` and printing a report, a list or the steps always finish, and never
+  panic or overflow, so long as memory lasts.
 
 The proofs take the standard library and the `unicode` and `bitset` packages on trust. None of these
 rules relies on the code checking its own answer as it runs.
@@ -185,11 +227,12 @@ rules relies on the code checking its own answer as it runs.
   have several, and the wording of a refusal. These have only a few examples.
 - The words, names and numbers in a printed list or printed steps, which tests/exchange_cases.tests
   checks by examples.
-- That each trade in the steps is a single loop, and that improving trades loops just as
-  `from_bundles` would.
+- That each trade in the steps is a single loop, and that improving and withdrawing trade loops just
+  as `from_bundles` would.
 - Large inputs, which the scripts in test/ run through the built program. No proof says how long a
   call takes.
 
 tests/model.tests also compares both methods, the audit and the `Unfair` refusal with a slow,
 separate reading of the spec, in case a definition that the proofs use is itself wrong.
-tests/exchange_model.tests does the same for listing and improving.
+tests/exchange_model.tests does the same for listing and improving, and tests/withdrawal_model.tests
+for withdrawing.
