@@ -8,8 +8,8 @@ import ./improving { Improvement, improve_shares }
 import ./lemmas
 import ./report { Report, report_on }
 import ./rules {
-  is_first_unfair_pair, gives_each_once, has_envy_loop, is_by_envy_cycles, is_by_turns, is_fair,
-  is_handed_out, is_traded, nobody_loses, value_of, worth_of, times_given,
+  gives_each_once, has_envy_loop, is_by_envy_cycles, is_by_turns, is_fair, is_first_unfair_pair,
+  is_handed_out, is_traded, nobody_loses, times_given, value_of, worth_of,
 }
 import ./shares { Shares, settled_shares_have_no_loop }
 import ./step_rules { after_steps, are_true_steps }
@@ -57,7 +57,8 @@ RefusedWithdrawal is Shown {
   fn text(self) -> Text {
     match self {
       :unknown_item(item) => "there is no item {item}"
-      :unfair(item, viewer, holder) => "without item {item}, recipient {viewer} would envy recipient {holder} by more than one item"
+      :unfair(item, viewer, holder) => "without item {item}, recipient {viewer} would envy "
+        + "recipient {holder} by more than one item"
     }
   }
 }
