@@ -3,8 +3,8 @@
 A Stet package that shares indivisible items among people who value them differently, such as heirs
 dividing a household. Every item goes to exactly one recipient, and by their own values, nobody
 prefers another's bundle once its best item is set aside. (Economists call that *envy-free up to one
-item*, or EF1.) The report names that item, and the promise still holds as items are added or
-withdrawn.
+item*, or EF1.) The report names that item, and the promise still holds as items are added. An item
+can be withdrawn too, unless that would break the promise.
 
 ## Using it
 Add this folder to your project with `stet add PATH/TO/FOLDER fair/envyfree`, and then:
@@ -182,17 +182,17 @@ step_rules.stet and withdrawal_rules.stet:
   one recipient, nobody prefers another's bundle once its best item is set aside, and envy forms no
   loop.
 - **Adding an item.** It goes at the end of the bundle of someone whom nobody envied: the first of
-  them who values it most. Every bundle stays whole, and none changes hands unless envy then forms
-  a loop. Whoever's bundle is traded gets one that they envied, and nobody is worse off than before
-  the item came. A refused item changes nothing.
+  them who values it most. After that, only trades (below) change the bundles. Nobody is worse off
+  than before the item came. A refused item changes nothing.
+- **Dividing.** `by_envy_cycles` hands out the items in the order listed, each as if it were added.
+  In `by_turns` the recipients go round in order, and each takes their favorite of what's left, or
+  in a tie the one listed first. `from_bundles` changes the bundles only by trades.
 - **Withdrawing an item.** The call returns the item at that position and the recipient who held it.
-  The list and the bundles lose just that item, and each bundle has the same other items in the same
-  order. No bundle changes hands unless envy then forms a loop, and whoever's is traded gets one that
-  they envied. Only the holder can be worse off, and by no more than the item was worth to them. A
-  withdrawal is refused exactly when its table says so, for a true reason, and then changes nothing.
-- **Dividing.** `by_envy_cycles` hands out each item in that way, in the order listed. In `by_turns`
-  the recipients go round in order, and each takes their favorite of what's left, or in a tie the
-  one listed first. `from_bundles` changes the bundles only by the same kind of trade.
+  The list and the bundles lose just that item, and the others keep their names, values and order.
+  After that, only trades change the bundles. Only the holder can be worse off, and by no more than
+  the item was worth to them.
+- **Trades.** Bundles are traded whole, and only when envy forms a loop. Whoever's bundle is traded
+  gets one that they envy at that point.
 - **The report.** Each worth in `views` is right, envy is shown exactly where there is some, and the
   item that's named is the first best one of that bundle by the envier's values. `is_fair()` is true
   exactly when all envy comes down to one item.
@@ -209,18 +209,24 @@ step_rules.stet and withdrawal_rules.stet:
 - **Refusals.** Values and bundles are refused exactly when the table of calls says so, and the
   fault that's named is really there. `Unfair` names the first recipient who envies by more than one
   item, and the first whom they envy that much.
+- **Refused withdrawals.** A withdrawal is refused exactly when no item has that position, or when
+  without the item, and before any trade, someone would envy by more than one item. The reason given
+  is true, and nothing changes.
 - **Finishing.** Listing values, dividing, adding, withdrawing, improving, auditing, `report()`,
   `is_fair()`, `exchanges()` and printing a report, a list or the steps always finish, and never
   panic or overflow, so long as memory lasts.
 
-The proofs take the standard library and the `unicode` and `bitset` packages on trust. None of these
-rules relies on the code checking its own answer as it runs.
+The proofs take the standard library and the `unicode` and `bitset` packages on trust.
+
+Taking an item away, or dividing by hand, can be unfair. So `withdraw` and `from_bundles` check
+fairness on every call, and keep that promise by refusing. The check is proved right. Dividing by
+turns or envy cycles, adding and improving never refuse for unfairness.
 
 ## What's only tested
-- Turning a report's words into the final text: numbering all three parts alike, lining up the
-  columns, replacing control characters in names, and joining the parts. tests/printed.tests
-  compares the whole text, to the byte, with one that's written straight from the values, on random,
-  large and oddly named estates.
+- Turning a report's words into the final text: using the numbered names in the list, the table and
+  the sentences alike, lining up the columns, replacing control characters in names, and joining the
+  parts. tests/printed.tests compares the whole text, to the byte, with one that's written straight
+  from the values, on random, large and oddly named estates.
 - Numbering names that are blank, have commas or only look alike, and leaving clear names alone.
   tests/unmistakable.tests checks that different divisions and envies don't read the same.
 - Which loop is traded first when there are several, which fault is named when values or bundles
