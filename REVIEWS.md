@@ -41,3 +41,49 @@ README.md or NOTES.md names each of these, but they could hurt a user. Values ar
    That's the growth that the README states, and only 1,000 items were asked for.
 5. **Names that only resemble each other aren't numbered.** Two heirs called "Anna", one with a
    Cyrillic "А", read the same all through a printed report.
+
+## 2027-01-07, a second look at the same code (0236ba4)
+**No bug found.**
+
+### What was tried
+This looked where the review above didn't, again through a separate program that isn't committed.
+- The README's instructions and its three samples, in a new project, and `stet release`.
+- About 5,000 middle-sized estates, of 2 to 40 recipients and 20 to 200 items, with ties, zeros and
+  values up to the largest Int. Each was audited, divided, and then put through a mix of adding,
+  withdrawing, listing, improving and reloading by `from_bundles`. The bundles, refusals and printed
+  lists and steps matched a separate model to the byte, over 56,000 steps of improving. Only 67 of
+  those were trades, and the model sought loops in the package's order.
+- Undoing an `add` by withdrawing the same item, on 60,000 estates.
+- Names in printed lists and reports that have "for", "#", only digits, a line separator, a NUL,
+  joiners, outer spaces or Chinese commas, or that are the package's own words.
+- Nine ways to change a valuation, a report or a list from outside, none of which compiles. A copy
+  of a division changes apart from its original, and the extreme positions are refused.
+- Adding 300,000 items one at a time (0.1 s), 1,000 withdrawals in a row from 100,000 items (22 s in
+  all), and printing 100,000 names that are long or all the same (under 2 s).
+- Dividing and improving with eleven shapes of values, 10 to 500 recipients and up to 1,000 items,
+  and a new search for values that are slow to improve. With ten recipients and 1,000 items the worst
+  took about 4 s, which still meets that ticket's "a few seconds at most".
+
+### For the owner to decide
+These go on from the five above. None breaks a stated rule. Values are (Ann, Bo).
+
+6. **Withdrawing doesn't undo a mistaken `add`.** Divide the lamp (1, 2) by turns, so that Ann has
+   it. Add the clock (2, 1), which sets off a trade, and withdraw the clock at once. The estate is as
+   it was, but Bo has the lamp and Ann nothing. The undoing can be refused too: divide (1, 2), (2, 2)
+   and (2, 2) by turns, add (4, 1), and withdraw position 3. With 2 to 5 heirs and 10 to 50 items,
+   each valued within 10% of a common price, 1.8% of such undoings left someone worse off than before
+   the `add`, and 0.04% were refused. It follows from NOTES.md's questions 1 and 2. Should the README
+   tell callers to keep a copy of the division if they may want to go back?
+7. **A name's own number reads like a position.** Divide `box #1` (3, 1), `box #2` (1, 4) and
+   `box #3` (2, 1) by turns. The names differ, so the report adds no numbers, and says that Bo gets
+   `box #2`. But the README teaches that `chair #3` is the item at position 3, and `withdraw(2)` takes
+   Ann's `box #3`. Only the returned item shows the mistake, and by 6 there's no sure way back.
+   Should names that end in `#` and digits be numbered as well?
+8. **Improving can be slower than the README's "Slow values", and take far more than "over ten"
+   steps for each item.** Take ten recipients and `m` items, with K for 1,000,000. Item `j` has the
+   values (K-j, K-j, m-j, K+j, K-j, m-j, 0, K-j, K, K-j) in the first half of the list, and
+   (K, K, K, K, j-m/2+1, K, j², K, K, j²) in the second. Divided by envy cycles, 1,000 items took
+   52,145 steps and 3.5 s to improve, where the table has 2 s. And 3,000 took 378,991 steps and 109 s,
+   where it has 46 s. These values came from a search, and the README does warn of the cube. But no
+   heir could follow such steps, in which one recipient swaps item 175 for 176, that for 177, and so
+   on. Separately, with 100,000 items that all have the same value, finding no step took 45 s.
