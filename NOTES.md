@@ -1,16 +1,7 @@
 # Notes
 
 ## Open questions about the spec
-1. What should happen when withdrawing an item would leave its holder envying someone by more than
-   one item? Say that Ann and Bo have two chairs each, and Ann loses both: the second withdrawal
-   would break rule 2. The ticket doesn't say, and allows no gift or swap to mend it, so **the
-   withdrawal is refused**, though the item may really be gone. As in `from_bundles`, that's judged
-   before any trade, even where trading a loop would have ended the envy. Should a withdrawal be
-   allowed to move other items instead?
-2. What should happen when a withdrawal is fair, but leaves envy in a loop? The ticket doesn't say,
-   and rule 5 forbids leaving it, so **the loop is traded away**, as it is after adding. Those in it
-   each get a bundle that they like better, but not the one that they counted on. Should it be
-   refused instead?
+None.
 
 ## Rules that must always hold
 1. Every item goes to exactly one recipient: none is lost, made up or given twice.
@@ -31,6 +22,9 @@
 12. A withdrawn item is gone from the list and from every bundle, and no other item is lost, doubled
     or mistaken for its neighbor. Withdrawing keeps rules 1, 2, 5 and 8.
 13. A refused withdrawal changes nothing, and its reason is true.
+14. A withdrawal is refused if someone would then envy by more than one item. That's judged before
+    any trade, even where trading a loop would have ended the envy.
+15. A withdrawal that's fair goes ahead, and trades away any loops.
 
 ## Other rules that a user would notice
 - Adding or withdrawing an item, or carrying on from a division made by hand, may trade whole
