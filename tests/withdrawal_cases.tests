@@ -162,3 +162,17 @@ test "a refusal reads as a sentence" {
   expect "{RefusedWithdrawal.unfair(4, 0, 1)}"
     == "without item 4, recipient 0 would envy recipient 1 by more than one item"
 }
+
+test "a trade is told" {
+  var division = Division.by_envy_cycles(estate([
+    ("the lamp", [1, 1]),
+    ("the clock", [2, 1]),
+    ("the rug", [1, 2]),
+  ]))
+  expect division.bundles() == [[0, 2], [1]]
+  sold = division.withdraw(0)
+  expect sold.item.name == "the lamp" and sold.holder == ann
+  expect division.bundles() == [[0], [1]]
+  expect names_in_bundles(division) == [["the clock"], ["the rug"]]
+  expect "{sold}".contains("Bundles change hands: Ann takes Bo's (+1); Bo takes Ann's (+1).")
+}
