@@ -12,7 +12,8 @@ import ./rules {
   is_handed_out, is_traded, nobody_loses, times_given, value_of, worth_of,
 }
 import ./shares { Shares, settled_shares_have_no_loop }
-import ./step_rules { after_steps, are_true_steps }
+import ./step_rules { after_steps, after_trades, are_true_steps, are_true_trades }
+import ./trades { Trades, no_trades }
 import ./turns { take_turns }
 import ./valuation { InvalidValues, Item, Valuation, is_fault_in_item, is_well_valued }
 import ./withdrawal_lemmas {
@@ -44,8 +45,9 @@ Unfair is Shown {
   }
 }
 
-// An item that has left a division, and the recipient who held it until then.
-pub data Withdrawal { item: Item, holder: Size }
+// An item that has left a division, the recipient who held it until then, and the trades that
+// followed.
+pub data Withdrawal { item: Item, holder: Size, trades: Trades }
 
 pub type RefusedWithdrawal =
   | unknown_item(Int)
@@ -235,6 +237,14 @@ pub fn Division.withdraw(edit self, position: Int) -> Withdrawal fails RefusedWi
       and is_traded(@valuation.items, after_withdrawal(before, position), @shares.bundles)
   }
 
+  // Nothing moves without being told. Carried out in order on what remained, the trades give the
+  // new bundles, with the gains stated.
+  claim if succeeds {
+    result.trades.recipients == @valuation.recipients
+      and are_true_trades(@valuation.items, after_withdrawal(before, position), result.trades.loops)
+      and @shares.bundles == after_trades(after_withdrawal(before, position), result.trades.loops)
+  }
+
   // No other item is lost or mistaken for its neighbor, and no two that were together are parted.
   claim if succeeds {
     every earlier in before {
@@ -273,7 +283,8 @@ pub fn Division.withdraw(edit self, position: Int) -> Withdrawal fails RefusedWi
   holder = @shares.bundles.find_where(bundle => bundle.has(position))
     else panic("every item is in a bundle")
   proof only_the_holder_loses(items, before, position, holder)
-  withdrawal = Withdrawal { item: @valuation.items[position], holder }
+  trades = no_trades(@valuation.recipients)
+  withdrawal = Withdrawal { item: @valuation.items[position], holder, trades }
   self = settle(valuation, bundles)
   withdrawal
 }

@@ -15,12 +15,14 @@ import ./improving
 import ./market
 import ./report
 import ./shares
+import ./trades
 import ./valuation
 
 pub type Item = valuation.Item
 pub type Valuation = valuation.Valuation
 pub type Division = division.Division
 pub type Withdrawal = division.Withdrawal
+pub type Trades = trades.Trades
 
 pub type Report = report.Report
 pub type View = report.View

@@ -38,7 +38,7 @@ Improvement is Shown {
     names = Names.new(@valuation)
     text_of(@steps.map(step => match step {
       :exchange(exchange) => exchange_line(names, exchange)
-      :trade(takings) => trade_line(names, takings)
+      :trade(takings) => trade_line(names.recipients, takings)
     }))
   }
 }

@@ -5,7 +5,7 @@ must only panic explicitly
 import unicode
 
 import ./market { Block, Exchange }
-import ./numbering { label, numbering_of }
+import ./numbering { label, must_number_recipients, numbering_of }
 import ./shares { Taking }
 import ./valuation { Valuation }
 
@@ -15,15 +15,17 @@ pub data Names { recipients: List<Text>, items: List<Text> }
 pub fn Names.new(valuation: Valuation) -> Names {
   numbering = numbering_of(valuation)
   Names {
-    recipients: List.filled_by(
-      valuation.recipients.size,
-      at => label(valuation.recipients[at], at, numbering.recipients),
-    ),
+    recipients: recipient_labels(valuation.recipients),
     items: List.filled_by(
       valuation.items.size,
       at => label(valuation.items[at].name, at, numbering.items),
     ),
   }
+}
+
+pub fn recipient_labels(names: [Text]) -> List<Text> {
+  is_numbered = must_number_recipients(names)
+  List.filled_by(names.size, at => label(names[at], at, is_numbered))
 }
 
 // These say that each position has a name.
@@ -61,16 +63,16 @@ pub fn offer_line(names: Names, exchange: Exchange, block: Block?) -> Text {
     + "by more than one item."
 }
 
-pub fn trade_line(names: Names, takings: [Taking]) -> Text {
-  proved require can_name_takings(takings, names.recipients.size)
+pub fn trade_line(recipients: [Text], takings: [Taking]) -> Text {
+  proved require can_name_takings(takings, recipients.size)
 
-  "Bundles change hands: {takings.map(taking => taking_clause(names, taking)).join("; ")}."
+  "Bundles change hands: {takings.map(taking => taking_clause(recipients, taking)).join("; ")}."
 }
 
-fn taking_clause(names: Names, taking: Taking) -> Text {
-  proved require max(taking.taker, taking.from) < names.recipients.size
+fn taking_clause(recipients: [Text], taking: Taking) -> Text {
+  proved require max(taking.taker, taking.from) < recipients.size
 
-  "{names.recipients[taking.taker]} takes {names.recipients[taking.from]}'s (+{taking.gain})"
+  "{recipients[taking.taker]} takes {recipients[taking.from]}'s (+{taking.gain})"
 }
 
 pub fn text_of(lines: [Text]) -> Text {

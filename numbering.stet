@@ -19,11 +19,15 @@ pub fn numbering_of(valuation: Valuation) -> Numbering {
 
   item_looks = valuation.items.map(item => look_of(item.name))
   Numbering {
-    recipients: are_unclear(valuation.recipients.map(name => look_of(name))),
+    recipients: must_number_recipients(valuation.recipients),
     // A bundle's items are listed with commas between them, and an empty bundle as "nothing".
     items: are_unclear(item_looks)
       or item_looks.any(look => look.has(',') or look == look_of("nothing")),
   }
+}
+
+pub fn must_number_recipients(names: [Text]) -> Bool {
+  are_unclear(names.map(name => look_of(name)))
 }
 
 pub fn label(name: Str, position: Size, is_numbered: Bool) -> Text {

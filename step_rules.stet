@@ -1,4 +1,5 @@
-// What it means for the steps of improving to be true. Like rules.stet, this is never compiled.
+// What it means for the steps of improving, or a withdrawal's trades, to be true. Like rules.stet,
+// this is never compiled.
 
 import ./exchange_rules { after_exchange, is_first_unblocked }
 import ./improving { Step }
@@ -33,6 +34,23 @@ pub spec fn is_true_taking(items: [Item], bundles: [List<Size>], taking: Taking)
     and gain > 0
 }
 
+pub spec fn is_true_trade(items: [Item], bundles: [List<Size>], takings: [Taking]) -> Bool {
+  are_true_takings(items, bundles, takings)
+    and is_traded(items, bundles, after_trade(bundles, takings))
+}
+
+pub spec fn after_trades(bundles: [List<Size>], loops: [List<Taking>]) -> List<List<Size>> {
+  last = loops.last() else return bundles
+  after_trade(after_trades(bundles, loops[..loops.size - 1]), last)
+}
+
+pub spec fn are_true_trades(items: [Item], bundles: [List<Size>], loops: [List<Taking>]) -> Bool {
+  last = loops.last() else return true
+  earlier = loops[..loops.size - 1]
+  are_true_trades(items, bundles, earlier)
+    and is_true_trade(items, after_trades(bundles, earlier), last)
+}
+
 pub spec fn after_step(bundles: [List<Size>], step: Step) -> List<List<Size>> {
   match step {
     :exchange(exchange) => after_exchange(bundles, exchange)
@@ -46,8 +64,7 @@ pub spec fn is_next_step(items: [Item], bundles: [List<Size>], step: Step) -> Bo
   match step {
     :exchange(exchange) =>
       not has_envy_loop(items, bundles) and is_first_unblocked(items, bundles, exchange)
-    :trade(takings) => are_true_takings(items, bundles, takings)
-      and is_traded(items, bundles, after_trade(bundles, takings))
+    :trade(takings) => is_true_trade(items, bundles, takings)
   }
 }
 

@@ -77,7 +77,7 @@ test "any audit lists the helpful exchanges in order, with what blocks each" (se
 }
 
 // Carries out a trade, which has to go round one loop of envy, with its takers listed in order.
-fn traded(rows: Rows, bundles: Bundles, takings: [Taking]) -> Bundles {
+pub fn traded(rows: Rows, bundles: Bundles, takings: [Taking]) -> Bundles {
   var after = copy bundles
   var circle = List<Size>(), next = takings[0].taker
   for _ in takings {

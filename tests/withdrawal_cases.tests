@@ -8,8 +8,8 @@ const ann = 0
 const bo = 1
 const cy = 2
 
-fn withdrawal(name: Str, values: [Int], holder: Size) -> Withdrawal {
-  Withdrawal { item: Item { name, values }, holder }
+fn expect_withdrawal(withdrawal: Withdrawal, name: Str, values: [Int], holder: Size) {
+  expect withdrawal.item == Item { name, values } and withdrawal.holder == holder
 }
 
 fn piano_clock_and_rug() -> Division {
@@ -28,7 +28,7 @@ test "the clock was sold" {
   var division = piano_clock_and_rug()
   earlier = division.report()
   earlier_text = "{earlier}"
-  expect division.withdraw(1) == withdrawal("the clock", [30, 10], ann)
+  expect_withdrawal(division.withdraw(1), "the clock", [30, 10], ann)
   expect division.bundles() == [[0], [1]]
   expect "{division.report()}" == """
     Ann gets  the piano
@@ -66,7 +66,7 @@ test "positions move, and order stays" {
     ("the desk", [6, 2]),
   ]))
   expect division.bundles() == [[4, 0, 2], [3, 1]]
-  expect division.withdraw(0) == withdrawal("the lamp", [3, 1], ann)
+  expect_withdrawal(division.withdraw(0), "the lamp", [3, 1], ann)
   expect division.bundles() == [[3, 1], [2, 0]]
   expect names_in_bundles(division) == [["the desk", "the rug"], ["the vase", "the clock"]]
 }
@@ -74,7 +74,7 @@ test "positions move, and order stays" {
 test "one of two chairs" {
   var division =
     Division.by_turns(estate([("chair", [3, 1]), ("table", [1, 4]), ("chair", [2, 1])]))
-  expect division.withdraw(0) == withdrawal("chair", [3, 1], ann)
+  expect_withdrawal(division.withdraw(0), "chair", [3, 1], ann)
   expect division.bundles() == [[1], [0]]
   expect division.report().views[ann][ann].worth == 2
   expect "{division.report()}".starts_with("Ann gets  chair\nBo gets   table\n")
@@ -82,7 +82,7 @@ test "one of two chairs" {
 
 test "the only item" {
   var division = Division.by_envy_cycles(estate([("the lamp", [2, 5])]))
-  expect division.withdraw(0) == withdrawal("the lamp", [2, 5], bo)
+  expect_withdrawal(division.withdraw(0), "the lamp", [2, 5], bo)
   expect division.valuation.items.is_empty() and division.bundles() == [[], []]
   expect division.withdraw(0) fails :unknown_item(0)
   division.add(Item { name: "the rug", values: [3, 1] })
@@ -98,9 +98,9 @@ test "twice, after improving" {
   ]))
   _ = division.improve()
   expect division.bundles() == [[0, 2, 1, 3], []]
-  expect division.withdraw(1) == withdrawal("the clock", [3, 0], ann)
+  expect_withdrawal(division.withdraw(1), "the clock", [3, 0], ann)
   expect division.bundles() == [[0, 1, 2], []]
-  expect division.withdraw(1) == withdrawal("the rug", [2, 0], ann)
+  expect_withdrawal(division.withdraw(1), "the rug", [2, 0], ann)
   expect division.bundles() == [[0, 1], []]
   expect names_in_bundles(division) == [["the lamp", "the vase"], []]
 }
@@ -108,7 +108,7 @@ test "twice, after improving" {
 test "a swap is no longer blocked" {
   valuation = estate([("the lamp", [2, 1, 0]), ("the clock", [3, 3, 1]), ("the rug", [2, 0, 1])])
   var division = Division.from_bundles(valuation, [[0, 2], [], [1]])
-  expect division.withdraw(0) == withdrawal("the lamp", [2, 1, 0], ann)
+  expect_withdrawal(division.withdraw(0), "the lamp", [2, 1, 0], ann)
   expect names_in_bundles(division) == [["the rug"], [], ["the clock"]]
   line = "Cy gives the clock to Ann for the rug (Cy +0, Ann +1).\n"
   expect "{division.report().exchanges()}" == line
@@ -117,7 +117,7 @@ test "a swap is no longer blocked" {
 
 test "a withdrawal that would leave envy beyond one item is refused" {
   var division = Division.by_turns(estate(List.filled(4, ("chair", [1, 1]))))
-  expect division.withdraw(0) == withdrawal("chair", [1, 1], ann)
+  expect_withdrawal(division.withdraw(0), "chair", [1, 1], ann)
   expect division.bundles() == [[1], [0, 2]]
   before = "{division.report()}"
   expect division.withdraw(1) fails :unfair(1, 0, 1)
@@ -139,7 +139,7 @@ test "a loop that a withdrawal makes is traded away, and the one who held the it
   // Ann envies Bo, and Bo envies Cy. Without the vase, Cy envies Ann.
   var division = Division.from_bundles(valuation, [[2], [0], [3, 1]])
   expect division.bundles() == [[2], [0], [3, 1]]
-  expect division.withdraw(3) == withdrawal("the vase", [0, 0, 5], cy)
+  expect_withdrawal(division.withdraw(3), "the vase", [0, 0, 5], cy)
   expect division.bundles() == [[0], [1], [2]]
 }
 

@@ -1,11 +1,11 @@
 // Compares withdrawing with a slow reading of its rules, which never renumbers a position. It finds
 // each item that remains by its name.
 
-import envyfree { Division, Item, Valuation, Withdrawal }
+import envyfree { Division, Item, Valuation }
 import random
 
 import ../helpers { valuation_of }
-import ./exchange_model { expect_improved, holder_of }
+import ./exchange_model { expect_improved, holder_of, traded }
 import ./model {
   Bundles, Rows, everyone, expect_promises, has_loop, random_bundles, random_rows, unfair_pairs,
 }
@@ -40,11 +40,17 @@ fn expect_withdrawn(edit division: Division, position: Int) -> Outcome {
     return :unfair
   }
 
-  expect division.withdraw(position)
-    == Withdrawal { item, holder: holder_of(before.bundles(), position) }
+  withdrawal = division.withdraw(position)
+  expect withdrawal.item == item and withdrawal.holder == holder_of(before.bundles(), position)
   expect division.valuation.recipients == remaining.recipients
   expect division.valuation.items == remaining.items
   expect_promises(rows, division)
+
+  // Someone who knows only what the result says can work out who has what.
+  var told = copy bundles
+  for takings in withdrawal.trades.loops { told = traded(rows, told, takings) }
+  expect told == division.bundles()
+
   if not has_loop(rows, bundles) {
     expect division.bundles() == bundles
     return :kept

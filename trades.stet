@@ -1,0 +1,25 @@
+// The loops of envy that a withdrawal traded away.
+
+must only panic explicitly
+
+import ./lines { can_name_takings, recipient_labels, text_of, trade_line }
+import ./shares { Taking }
+
+// The loops are in the order they were traded, and each has its takers in the order that the
+// recipients are listed.
+pub type Trades { pub readonly recipients: List<Text>, pub readonly loops: List<List<Taking>> }
+  claim every takings in @loops { can_name_takings(takings, @recipients.size) }
+
+Trades is Equal
+
+Trades is Shown {
+  fn text(self) -> Text {
+    claim terminates
+    claim never panics
+
+    labels = recipient_labels(@recipients)
+    text_of(@loops.map(takings => trade_line(labels, takings)))
+  }
+}
+
+pub fn no_trades(recipients: [Text]) -> Trades { Trades { recipients, loops: [] } }
