@@ -1,7 +1,9 @@
 # Notes
 
 ## Open questions about the spec
-None.
+1. Should `add` and `from_bundles` list their trades too, as withdrawing and improving do? They can
+   move other people's things without saying so, but no ticket has asked to change what they return.
+   So **they don't list them**, and the README warns that they may trade.
 
 ## Rules that must always hold
 1. Every item goes to exactly one recipient: none is lost, made up or given twice.
@@ -25,6 +27,8 @@ None.
 14. A withdrawal is refused if someone would then envy by more than one item. That's judged before
     any trade, even where trading a loop would have ended the envy.
 15. A withdrawal that's fair goes ahead, and trades away any loops.
+16. A withdrawal's trades are true: carried out in order on what remained, they give exactly the new
+    bundles, with the gains stated.
 
 ## Other rules that a user would notice
 - Adding or withdrawing an item, or carrying on from a division made by hand, may trade whole
@@ -47,4 +51,4 @@ None.
   other, such as a Latin and a Cyrillic "a", count as different.
 - A printed report replaces any control character in a name, so a name can't add a line to it. It
   also replaces characters that override the direction of text, and drops invisible direction marks.
-- A printed list of exchanges or of steps ends with a line break, as a printed report does.
+- A printed list of exchanges, steps or trades ends with a line break, as a printed report does.

@@ -94,16 +94,25 @@ sold = division.withdraw(1) catch refusal {
 }
 
 Console.print("Tell {division.valuation.recipients[sold.holder]} about {sold.item.name}.")
+Console.print("{sold.trades}")  // Whose bundles changed hands.
 ```
 
-The `Withdrawal` has the `item`, with its name and values, and the position of the `holder` who had
-it. The item leaves that bundle and `division.valuation.items`, and each later item's position goes
-down by one in the list and in every bundle. The other items keep their order, and every recipient
-stays, even with nothing. A report made earlier still shows the item.
+The `Withdrawal` has the `item`, with its name and values, the position of the `holder` who had it,
+and the `trades` that followed. The item leaves that bundle and `division.valuation.items`, and each
+later item's position goes down by one in the list and in every bundle. The other items keep their
+order, and every recipient stays, even with nothing. A report made earlier still shows the item.
 
 Withdrawing makes no gifts or swaps. But the holder may now envy others, and if that closes a loop,
-everyone in it takes the bundle they envy, as after `add`. So read `bundles()` again afterward. The
-`holder` is whoever had the item before any such trade.
+everyone in it takes the bundle they envy, as after `add`. The `holder` is whoever had the item
+before any such trade.
+
+`sold.trades.loops` has each loop that was traded, in order, as a list of `Taking`s (see "Gifts and
+swaps"). The takers are in their listed order, and their gains are with the item already gone. The
+trades print a line each, with names as in the report afterward, or else as `No exchanges.`
+
+```text
+Bundles change hands: Ann takes Bo's (+1); Bo takes Ann's (+1).
+```
 
 A refusal changes nothing, and is one of these:
 
@@ -189,8 +198,9 @@ step_rules.stet and withdrawal_rules.stet:
   in a tie the one listed first. `from_bundles` changes the bundles only by trades.
 - **Withdrawing an item.** The call returns the item at that position and the recipient who held it.
   The list and the bundles lose just that item, and the others keep their names, values and order.
-  After that, only trades change the bundles. Only the holder can be worse off, and by no more than
-  the item was worth to them.
+  After that, only trades change the bundles. Carried out in order on what remained, the trades that
+  it returns give exactly the new bundles, with the gains stated and the takers in order. Only the
+  holder can be worse off, and by no more than the item was worth to them.
 - **Trades.** Bundles are traded whole, and only when envy forms a loop. Whoever's bundle is traded
   gets one that they envy at that point.
 - **The report.** Each worth in `views` is right, envy is shown exactly where there is some, and the
@@ -213,8 +223,8 @@ step_rules.stet and withdrawal_rules.stet:
   without the item, and before any trade, someone would envy by more than one item. The reason given
   is true, and nothing changes.
 - **Finishing.** Listing values, dividing, adding, withdrawing, improving, auditing, `report()`,
-  `is_fair()`, `exchanges()` and printing a report, a list or the steps always finish, and never
-  panic or overflow, so long as memory lasts.
+  `is_fair()`, `exchanges()` and printing a report, a list, the steps or the trades always finish,
+  and never panic or overflow, so long as memory lasts.
 
 The proofs take the standard library and the `unicode` and `bitset` packages on trust.
 
@@ -231,10 +241,10 @@ turns or envy cycles, adding and improving never refuse for unfairness.
   tests/unmistakable.tests checks that different divisions and envies don't read the same.
 - Which loop is traded first when there are several, which fault is named when values or bundles
   have several, and the wording of a refusal. These have only a few examples.
-- The words, names and numbers in a printed list or printed steps, which tests/exchange_cases.tests
-  checks by examples.
-- That each trade in the steps is a single loop, and that improving and withdrawing trade loops just
-  as `from_bundles` would.
+- The words, names and numbers in a printed list, steps or trades, which tests/exchange_cases.tests
+  and tests/withdrawal_cases.tests check by examples.
+- That each trade that's listed is a single loop, and that improving and withdrawing trade loops
+  just as `from_bundles` would.
 - Large inputs, which the scripts in test/ run through the built program. No proof says how long a
   call takes.
 

@@ -13,7 +13,7 @@ import ./rules {
 }
 import ./shares { Shares, settled_shares_have_no_loop }
 import ./step_rules { after_steps, after_trades, are_true_steps, are_true_trades }
-import ./trades { Trades, no_trades }
+import ./trades { Trades, make_trades }
 import ./turns { take_turns }
 import ./valuation { InvalidValues, Item, Valuation, is_fault_in_item, is_well_valued }
 import ./withdrawal_lemmas {
@@ -204,8 +204,8 @@ pub fn Division.add(edit self, take item: Item) fails InvalidValues {
 }
 
 // Takes an item out of the list and out of its bundle, and moves each later item's position down by
-// one. It's refused if someone would then envy by more than one item. It may set off a trade of
-// whole bundles, so read `bundles()` again afterward.
+// one. It's refused if someone would then envy by more than one item. It may set off trades of
+// whole bundles, which the result lists.
 pub fn Division.withdraw(edit self, position: Int) -> Withdrawal fails RefusedWithdrawal {
   spec items = old @valuation.items
   spec before = old @shares.bundles
@@ -283,9 +283,11 @@ pub fn Division.withdraw(edit self, position: Int) -> Withdrawal fails RefusedWi
   holder = @shares.bundles.find_where(bundle => bundle.has(position))
     else panic("every item is in a bundle")
   proof only_the_holder_loses(items, before, position, holder)
-  trades = no_trades(@valuation.recipients)
+  var shares = Shares.new(valuation, bundles)
+  trades = make_trades(edit shares, valuation)
+  proof settled_shares_have_no_loop(shares, valuation.items, valuation.items.size)
   withdrawal = Withdrawal { item: @valuation.items[position], holder, trades }
-  self = settle(valuation, bundles)
+  self = Division { valuation, shares }
   withdrawal
 }
 

@@ -8,7 +8,7 @@ import ./lemmas
 import ./lines { Names, can_name_exchange, can_name_takings, exchange_line, text_of, trade_line }
 import ./loops { find_loop, is_loop }
 import ./market { Exchange, Market }
-import ./rules { gives_each_once, has_envy_loop, is_fair, nobody_loses }
+import ./rules { gives_each_once, has_envy_loop, is_envy_loop, is_fair, nobody_loses }
 import ./search { Search }
 import ./shares { Shares, Taking, gains_use_up_room, room_to_gain, settled_shares_have_no_loop }
 import ./step_rules { after_step, after_steps, after_trade, are_true_steps, is_next_step }
@@ -101,16 +101,20 @@ fn take_step(edit shares: Shares, valuation: Valuation, edit search: Search) -> 
       and are_all_blocked(items, shares.bundles)
   }
 
-  if find_loop(shares.worths) is some(circle) { return make_trade(edit shares, valuation, circle) }
+  if find_loop(shares.worths) is some(circle) {
+    return :trade(make_trade(edit shares, valuation, circle))
+  }
+
   exchange = try search.first_unblocked(Market.new(valuation, shares.bundles))
   make_exchange(edit shares, valuation, exchange)
 }
 
-fn make_trade(edit shares: Shares, valuation: Valuation, circle: [Size]) -> Step {
+pub fn make_trade(edit shares: Shares, valuation: Valuation, circle: [Size]) -> List<Taking> {
   proved require is_fairly_shared(shares, valuation)
   proved require is_loop(shares.worths, circle) and circle.all_distinct(member => member)
-  claim is_step_between(old shares, result, shares, valuation)
+  claim is_step_between(old shares, :trade(result), shares, valuation)
 
+  prove is_envy_loop(valuation.items, shares.bundles, circle)
   takings = shares.takings(valuation, circle)
   shares.trade(circle, proof_only(valuation.items))
   prove shares.bundles == after_trade(old shares.bundles, takings)
@@ -121,7 +125,7 @@ fn make_trade(edit shares: Shares, valuation: Valuation, circle: [Size]) -> Step
     valuation.items.size,
   )
   proof gains_use_up_room(old shares.worths, shares.worths, circle[0])
-  :trade(takings)
+  takings
 }
 
 fn make_exchange(edit shares: Shares, valuation: Valuation, exchange: Exchange) -> Step {

@@ -2,8 +2,13 @@
 
 must only panic explicitly
 
+import ./improving { is_fairly_shared, make_trade }
 import ./lines { can_name_takings, recipient_labels, text_of, trade_line }
-import ./shares { Taking }
+import ./loops { find_loop }
+import ./rules { has_envy_loop, is_traded, nobody_loses }
+import ./shares { Shares, Taking, room_to_gain }
+import ./step_rules { after_trades, are_true_trades }
+import ./valuation { Valuation }
 
 // The loops are in the order they were traded, and each has its takers in the order that the
 // recipients are listed.
@@ -22,4 +27,28 @@ Trades is Shown {
   }
 }
 
-pub fn no_trades(recipients: [Text]) -> Trades { Trades { recipients, loops: [] } }
+// Makes the same trades as `Shares.trade_away_loops`, and records them.
+pub fn make_trades(edit shares: Shares, valuation: Valuation) -> Trades {
+  spec items = valuation.items
+  proved require is_fairly_shared(shares, valuation)
+  claim shares.is_settled(items, items.size)
+  claim is_traded(items, old shares.bundles, shares.bundles)
+    and nobody_loses(items, old shares.bundles, shares.bundles)
+  claim result.recipients == valuation.recipients
+  claim are_true_trades(items, old shares.bundles, result.loops)
+  claim shares.bundles == after_trades(old shares.bundles, result.loops)
+  claim terminates
+
+  var loops = List<List<Taking>>()
+  while find_loop(shares.worths) is some(circle) {
+    invariant is_fairly_shared(shares, valuation)
+    invariant has_envy_loop(items, old shares.bundles) or shares == old shares
+    invariant shares.bundles == after_trades(old shares.bundles, loops)
+    invariant every takings in loops { can_name_takings(takings, valuation.recipients.size) }
+    decreases room_to_gain(shares.worths)
+
+    loops.push(make_trade(edit shares, valuation, circle))
+  }
+
+  Trades { recipients: valuation.recipients, loops }
+}

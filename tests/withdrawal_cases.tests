@@ -1,6 +1,6 @@
 // Worked cases of withdrawing an item, as a user sees them.
 
-import envyfree { Division, Item, RefusedWithdrawal, Withdrawal }
+import envyfree { Division, Item, RefusedWithdrawal, Taking, Valuation, Withdrawal }
 
 import ./exchange_cases { estate }
 
@@ -171,8 +171,48 @@ test "a trade is told" {
   ]))
   expect division.bundles() == [[0, 2], [1]]
   sold = division.withdraw(0)
-  expect sold.item.name == "the lamp" and sold.holder == ann
+  expect_withdrawal(sold, "the lamp", [1, 1], ann)
   expect division.bundles() == [[0], [1]]
   expect names_in_bundles(division) == [["the clock"], ["the rug"]]
-  expect "{sold}".contains("Bundles change hands: Ann takes Bo's (+1); Bo takes Ann's (+1).")
+  expect sold.trades.loops
+    == [[Taking { taker: ann, from: bo, gain: 1 }, Taking { taker: bo, from: ann, gain: 1 }]]
+  expect "{sold.trades}" == "Bundles change hands: Ann takes Bo's (+1); Bo takes Ann's (+1).\n"
+
+  next = division.withdraw(0)
+  expect_withdrawal(next, "the clock", [2, 1], ann)
+  expect next.trades.loops == [] and "{next.trades}" == "No exchanges.\n"
+}
+
+test "a loop of three is told" {
+  valuation = estate([
+    ("the lamp", [4, 0, 3]),
+    ("the clock", [1, 5, 1]),
+    ("the rug", [0, 2, 3]),
+    ("the vase", [5, 0, 2]),
+  ])
+  var division = Division.from_bundles(valuation, [[0, 1], [2], [3]])
+  sold = division.withdraw(0)
+  expect_withdrawal(sold, "the lamp", [4, 0, 3], ann)
+  expect division.bundles() == [[2], [0], [1]]
+  expect "{sold.trades}"
+    == "Bundles change hands: Ann takes Cy's (+4); Bo takes Ann's (+3); Cy takes Bo's (+1).\n"
+}
+
+test "two loops are told in order, with names as in the report" {
+  valuation = Valuation.new(
+    ["Sam", "sam", "C\ny"],
+    [
+      Item { name: "the piano", values: [9, 0, 0] },
+      Item { name: "the lamp", values: [1, 2, 0] },
+      Item { name: "the clock", values: [2, 1, 4] },
+      Item { name: "the rug", values: [5, 0, 2] },
+    ],
+  )
+  var division = Division.from_bundles(valuation, [[0, 1], [2], [3]])
+  expect "{division.withdraw(0).trades}".replace("\u{fffd}", "?") == """
+    Bundles change hands: Sam #0 takes sam #1's (+1); sam #1 takes Sam #0's (+1).
+    Bundles change hands: Sam #0 takes C?y #2's (+3); C?y #2 takes Sam #0's (+2).
+
+    """
+  expect division.bundles() == [[2], [0], [1]]
 }
