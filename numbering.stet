@@ -11,11 +11,24 @@ import ./valuation { Valuation }
 // that a name such as "chair #3" can't pass for another that has been numbered.
 pub data Numbering { recipients: Bool, items: Bool }
 
+spec fn reads_as_numbered(look: [u8]) -> Bool {
+  any sign in 0..look.size - 1 {
+    look[sign] == '#' and every at in sign + 1..look.size { '0' <= look[at] <= '9' }
+  }
+}
+
 pub fn numbering_of(valuation: Valuation) -> Numbering {
   // A name that's printed alone is never a repeat, or the word for an empty bundle.
   claim result.recipients or valuation.recipients.all_distinct(name => name)
   claim result.items or valuation.items.all_distinct(item => item.name)
   claim result.items or every item in valuation.items { item.name != "nothing" }
+
+  // Nor can its own ending be taken for a position.
+  claim result.recipients or every name in valuation.recipients {
+    not reads_as_numbered(look_of(name))
+  }
+
+  claim result.items or every item in valuation.items { not reads_as_numbered(look_of(item.name)) }
 
   item_looks = valuation.items.map(item => look_of(item.name))
   Numbering {

@@ -1,6 +1,7 @@
 // A name that ends in "#" and digits, as in "box #2", mustn't pass for a position.
 
-import envyfree { Division }
+import envyfree { Division, Item, Valuation }
+import unicode
 
 import ./exchange_cases { estate }
 
@@ -10,4 +11,59 @@ test "numbered boxes" {
   expect "{division.report()}".starts_with("Ann gets  box #1 #0, box #3 #2\nBo gets   box #2 #1\n")
   sold = division.withdraw(1)
   expect sold.item.name == "box #2" and sold.holder == 1
+}
+
+// Each name begins with a letter that the package's own words don't have, so that it can be found.
+const initials: List<(Char, Int)> = [('X', 0), ('Y', 1), ('P', 0), ('Q', 1), ('R', 2)]
+const pieces: List<Text> = ["#", "1", "90", "~", " ", "\u{200b}", "\t"]
+
+// Every kind of text that has names in it, for two heirs and then three things.
+fn printed_texts(names: [Text]) -> List<Text> {
+  division = Division.by_envy_cycles(Valuation.new(names[..2], [
+    Item { name: names[2], values: [1, 1] },
+    Item { name: names[3], values: [2, 1] },
+    Item { name: names[4], values: [1, 2] },
+  ]))
+
+  var improved = copy division, reduced = copy division
+  [
+    // Without its spacing, a row of the table would run a name into its worths.
+    "{division.report()}".lines().filter(line => not line.starts_with("Worth to")).join("\n"),
+    "{division.report().exchanges()}",
+    "{improved.improve()}",
+    "{reduced.withdraw(0).trades}",
+  ]
+}
+
+fn expect_numbers_are_positions(line: Str) {
+  seen = line.char_list().filter(char => {
+    not (char.is_space() or char == '\u{fffd}' or unicode.is_default_ignorable(char))
+  })
+
+  for start, char in seen {
+    (_, position) = initials.first_where(((initial, _)) => initial == char) else continue
+    var ending = ""
+    for next in seen[start + 1..] {
+      if next is not '#' | '~' | '0'..='9' { break }
+      ending.push_char(next)
+    }
+
+    if ending.cut_last('#').1?.to_u64() is some(number) { expect number == u64(position) }
+  }
+}
+
+test "if a printed name ends in # and digits, they're its position, in every kind of text" {
+  set_time_limit(120s)
+  odd_one = each(0..initials.size)
+  for code in 0..pieces.size.pow(3) {
+    var names = initials.map(((initial, _)) => "{initial}")
+    for place in 0..3 {
+      names[odd_one] += pieces[code / pieces.size.pow(place) % pieces.size]
+    }
+
+    for text in printed_texts(names) {
+      expect text.has('X')
+      for line in text.lines() { expect_numbers_are_positions(line) }
+    }
+  }
 }
