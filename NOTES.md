@@ -1,7 +1,11 @@
 # Notes
 
 ## Open questions about the spec
-1. Should `add` and `from_bundles` list their trades too, as withdrawing and improving do? They can
+1. Is case 6 of "Withdrawals that mislead the executor" mistaken? It divides `box #1` (3, 1),
+   `box #2` (1, 4) and `box #3` (2, 1) by turns, and says that withdrawing position 1 returns
+   `box #2` and Bo. But Bo would then have nothing, and envy Ann by more than one item (2 to 0, and
+   1 to 0 without either box). That breaks rules 2 and 14, so **the withdrawal is refused**.
+2. Should `add` and `from_bundles` list their trades too, as withdrawing and improving do? They can
    move other people's things without saying so, but no ticket has asked to change what they return.
    So **they don't list them**, and the README warns that they may trade.
 
@@ -29,6 +33,7 @@
 15. A withdrawal that's fair goes ahead, and trades away any loops.
 16. A withdrawal's trades are true: carried out in order on what remained, they give exactly the new
     bundles, with the gains stated.
+17. If a printed name ends in `#` and digits, those digits are its position.
 
 ## Other rules that a user would notice
 - Adding or withdrawing an item, or carrying on from a division made by hand, may trade whole
@@ -45,10 +50,10 @@
   than one item, and the first whom they envy that much.
 - If envy forms several loops at once, they're traded one at a time, and the same input always
   gives the same division.
-- A printed report numbers all the recipients if one's name is blank or two look alike, ignoring
-  case, spacing, unprintable characters and how an accent was typed. It numbers all the items for
-  the same reasons, or if one has a comma or is called "nothing". Letters that only resemble each
-  other, such as a Latin and a Cyrillic "a", count as different.
+- A printed report numbers all the recipients if one's name is blank or ends in `#` and digits, or if
+  two look alike, ignoring case, spacing, unprintable characters and how an accent was typed. It
+  numbers all the items for the same reasons, or if one has a comma or is called "nothing". Letters
+  that only resemble each other, such as a Latin and a Cyrillic "a", count as different.
 - A printed report replaces any control character in a name, so a name can't add a line to it. It
   also replaces characters that override the direction of text, and drops invisible direction marks.
 - A printed list of exchanges, steps or trades ends with a line break, as a printed report does.

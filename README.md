@@ -72,6 +72,12 @@ repeat. A value is any whole number from 0 up, and everyone may use their own sc
 | `report.views[viewer][holder]` | The table. A `View` has the `worth` of the holder's bundle to the viewer, as an i128, and the viewer's `envy`: `:no_envy`, `:up_to(item)` if it ends without that best item, or `:beyond(item)` if it doesn't. |
 | `"{report}"` | The text above. If the names of the items or of the recipients would leave any doubt, as with two chairs, each is followed by its position, as in `chair #3`. |
 
+If a printed name ends in `#` and digits, those digits are its position. So if any item's own name
+ends that way, ignoring spacing and unprintable characters, all the items are numbered, as in
+`box #2 #1`, which is at position 1. The same goes for recipients. Only the digits 0 to 9 at the very
+end count. A number elsewhere, as in `#2 pencil`, `box #2 (oak)` or `box 2`, is just part of the name:
+it isn't a position, and doesn't cause numbering.
+
 When dividing, a tie goes to whatever is listed first. Turns favor the early pickers, so shuffle
 the recipients if that matters. Envy cycles favor larger numbers, so give everyone the same budget of
 points. Either way the promise holds, but neither looks for the division with the least envy.
@@ -210,6 +216,7 @@ step_rules.stet and withdrawal_rules.stet:
   with the names of their items, and the table has the right worth under the right names. There's
   one sentence for each envy and no other, with the right people, item and numbers, and the verdict
   is right. A number after a name is the right position, and a name that's repeated always has one.
+  So does a name that ends in `#` and digits, as it's read when names are compared.
 - **The list of exchanges.** `offers` has every helpful exchange once and no other, in the order
   above, with the right gains. Each has a block exactly when it's blocked, which names the right pair.
 - **Improving.** Nobody is worse off, and every helpful exchange that's left is blocked. Carried out
@@ -239,6 +246,9 @@ turns or envy cycles, adding and improving never refuse for unfairness.
   from the values, on random, large and oddly named estates.
 - Numbering names that are blank, have commas or only look alike, and leaving clear names alone.
   tests/unmistakable.tests checks that different divisions and envies don't read the same.
+- How a name is read when names are compared, which leaves out its spacing and unprintable
+  characters. tests/numbered_names.tests reads each kind of printed text back, and checks that a
+  number at the end of a name is its position.
 - Which loop is traded first when there are several, which fault is named when values or bundles
   have several, and the wording of a refusal. These have only a few examples.
 - The words, names and numbers in a printed list, steps or trades, which tests/exchange_cases.tests

@@ -24,9 +24,8 @@ pub fn numbering_of(valuation: Valuation) -> Numbering {
   claim result.items or every item in valuation.items { item.name != "nothing" }
 
   // Nor can its own ending be taken for a position.
-  claim result.recipients or every name in valuation.recipients {
-    not reads_as_numbered(look_of(name))
-  }
+  claim result.recipients
+    or every name in valuation.recipients { not reads_as_numbered(look_of(name)) }
 
   claim result.items or every item in valuation.items { not reads_as_numbered(look_of(item.name)) }
 
@@ -48,7 +47,15 @@ pub fn label(name: Str, position: Size, is_numbered: Bool) -> Text {
 }
 
 fn are_unclear(looks: [Text]) -> Bool {
-  looks.any(look => look.is_empty()) or Set.of(looks).size < looks.size
+  looks.any(look => look.is_empty() or ends_in_number(look)) or Set.of(looks).size < looks.size
+}
+
+// As in "box #2", which a reader would take for the item at position 2.
+fn ends_in_number(look: [u8]) -> Bool {
+  claim result == reads_as_numbered(look)
+
+  last_other = look.find_last_where(byte => not byte.is_digit()) else return false
+  look[last_other] == '#' and last_other < look.size - 1
 }
 
 // What's left of a name without the differences that a reader could miss: spacing, case, how an

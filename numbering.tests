@@ -6,7 +6,7 @@ fn numbering_for(take recipients: List<Text>, items: [Text]) -> Numbering {
 }
 
 test "names that are clear aren't numbered" {
-  expect numbering_for(["Lee, Ann", "nothing", "rug"], ["rug", "rug #0", "resume", "résumé"])
+  expect numbering_for(["Lee, Ann", "nothing", "rug"], ["rug", "#0 rug", "resume", "résumé"])
     == Numbering { recipients: false, items: false }
 }
 
@@ -18,4 +18,15 @@ test "names that are blank or look alike are numbered, and the other kind is lef
 
 test "items are numbered if one could pass for two items, or for none" {
   expect numbering_for(["Ann"], ["rug", each("table, oak", "nothing", "Nothing ")]).items
+}
+
+test "a name that ends in # and digits has its kind numbered, and the other kind is left alone" {
+  name = each("box #2", "#0", "##007", "box#1 2 ", "#\u{a0}1\u{200b}\n", "#99999999999999999999")
+  expect numbering_for(["Ann", name], ["rug"]) == Numbering { recipients: true, items: false }
+  expect numbering_for(["Ann"], ["rug", name]) == Numbering { recipients: false, items: true }
+}
+
+test "a number elsewhere, or in other digits, doesn't count" {
+  name = each("#2 pencil", "box 2", "2", "#", "#2#", "#2a", "#2.", "#-2", "#1.5", "#²", "#٢", "#２")
+  expect numbering_for([name], [name]) == Numbering { recipients: false, items: false }
 }

@@ -9,8 +9,33 @@ test "numbered boxes" {
   var division =
     Division.by_turns(estate([("box #1", [3, 1]), ("box #2", [1, 4]), ("box #3", [2, 1])]))
   expect "{division.report()}".starts_with("Ann gets  box #1 #0, box #3 #2\nBo gets   box #2 #1\n")
+
+  // Position 1 is Bo's only box. Without it he'd envy Ann, whichever of her two were set aside.
+  expect division.withdraw(1) fails :unfair(1, 1, 0)
+
+  // Once Ann has lost a box too, Bo's can go.
+  expect division.withdraw(2).item.name == "box #3"
   sold = division.withdraw(1)
   expect sold.item.name == "box #2" and sold.holder == 1
+}
+
+test "spacing doesn't hide a number" {
+  division = Division.by_turns(estate([("lamp", [3, 1]), ("box # 12", [1, 4]), ("rug", [2, 1])]))
+  expect "{division.report()}".starts_with("Ann gets  lamp #0, rug #2\nBo gets   box # 12 #1\n")
+}
+
+test "numbered teams, and numbers that don't count" {
+  valuation = Valuation.new(
+    ["Team #1", "Team #2"],
+    [
+      Item { name: "#2 pencil", values: [1, 0] },
+      Item { name: "box 2", values: [3, 0] },
+      Item { name: "box #", values: [2, 0] },
+    ],
+  )
+  division = Division.by_turns(valuation)
+  expect "{division.report().exchanges()}"
+    == "Team #2 #1 gives #2 pencil to Team #1 #0 (Team #2 #1 +0, Team #1 #0 +1).\n"
 }
 
 // Each name begins with a letter that the package's own words don't have, so that it can be found.

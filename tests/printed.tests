@@ -42,6 +42,16 @@ fn has_blank_or_twin(names: [Text]) -> Bool {
   read.any(name => name == "" or read.count(other => other == name) > 1)
 }
 
+fn has_own_number(names: [Text]) -> Bool {
+  names.any(name => {
+    parts = legible(name).split('#').map(part => copy part.bytes)
+    digits = parts[parts.size - 1]
+    parts.size > 1 and digits.size > 0 and digits.all(byte => "0123456789".bytes.has(byte))
+  })
+}
+
+fn are_in_doubt(names: [Text]) -> Bool { has_blank_or_twin(names) or has_own_number(names) }
+
 fn as_printed(names: [Text], with_positions: Bool) -> List<Text> {
   List.filled_by(
     names.size,
@@ -113,8 +123,8 @@ fn plain_sentences(estate: Estate, bundles: Bundles) -> Text {
 fn expect_true_text(estate: Estate, report: Report) {
   mimics_the_list = estate.things.any(name => name.contains(",") or legible(name) == "nothing")
   shown = Estate {
-    heirs: as_printed(estate.heirs, has_blank_or_twin(estate.heirs)),
-    things: as_printed(estate.things, has_blank_or_twin(estate.things) or mimics_the_list),
+    heirs: as_printed(estate.heirs, are_in_doubt(estate.heirs)),
+    things: as_printed(estate.things, are_in_doubt(estate.things) or mimics_the_list),
     rows: estate.rows,
   }
 
@@ -182,6 +192,10 @@ const odd_names: List<Text> = [
   "Ann ",
   "nothing",
   "a, b",
+  "box #2",
+  "# 1\u{200b}0\n",
+  "#2 pencil",
+  "box #",
   "王小明",
   "Zoe\u{308}",
   "\u{200f}",
