@@ -34,6 +34,8 @@
 16. A withdrawal's trades are true: carried out in order on what remained, they give exactly the new
     bundles, with the gains stated.
 17. If a printed name ends in `#` and digits, those digits are its position.
+18. A report of what would remain lacks exactly the given items, and moves no other. It's given
+    whether or not it's fair, and the division doesn't change.
 
 ## Other rules that a user would notice
 - Adding or withdrawing an item, or carrying on from a division made by hand, may trade whole

@@ -6,6 +6,7 @@ import ./bundles { InvalidBundles, bundle_without, is_fault_in_bundles }
 import ./exchange_rules { are_all_blocked }
 import ./improving { Improvement, improve_shares }
 import ./lemmas
+import ./remains { InvalidPositions, report_on_remains }
 import ./report { Report, report_on }
 import ./rules {
   gives_each_once, has_envy_loop, is_by_envy_cycles, is_by_turns, is_fair, is_first_unfair_pair,
@@ -327,4 +328,10 @@ pub fn Division.report(self) -> Report {
   claim never panics
 
   report_on(@valuation, @shares.bundles)
+}
+
+// Reports on what would remain without the items at these positions, fair or not. The other items
+// keep their order and holders, and are renumbered as in `withdraw`. Nothing is traded.
+pub fn Division.report_without(self, positions: [Int]) -> Report fails InvalidPositions {
+  report_on_remains(@valuation, @shares.bundles, positions)
 }

@@ -13,6 +13,7 @@ import ./division
 import ./exchanges
 import ./improving
 import ./market
+import ./remains
 import ./report
 import ./shares
 import ./trades
@@ -41,3 +42,4 @@ pub type InvalidValues = valuation.InvalidValues
 pub type InvalidBundles = bundles.InvalidBundles
 pub type Unfair = division.Unfair
 pub type RefusedWithdrawal = division.RefusedWithdrawal
+pub type InvalidPositions = remains.InvalidPositions

@@ -102,6 +102,13 @@ internal fn Valuation.without(self, position: Size) -> Valuation {
   Valuation { recipients: @recipients, items }
 }
 
+// The same recipients, and just the items at these positions.
+internal fn Valuation.only(self, positions: [Size]) -> Valuation {
+  proved require every position in positions { position < @items.size }
+
+  Valuation { recipients: @recipients, items: positions.map(position => @items[position]) }
+}
+
 fn check_values(item: Item, position: Size, recipient_count: Size) fails InvalidValues {
   claim succeeds == is_well_valued(item, recipient_count)
   claim if fails fault { is_fault_in_item(fault, item, position, recipient_count) }

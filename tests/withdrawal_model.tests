@@ -1,7 +1,7 @@
-// Compares withdrawing with a slow reading of its rules, which never renumbers a position. It finds
-// each item that remains by its name.
+// Compares withdrawing, and reporting on what would remain, with a slow reading of their rules,
+// which never renumbers a position. It finds each item that remains by its name.
 
-import envyfree { Division, Item, Valuation }
+import envyfree { Division, Item, Report, Valuation }
 import random
 
 import ../helpers { valuation_of }
@@ -17,6 +17,39 @@ fn rows_of(valuation: Valuation) -> Rows {
 }
 
 // The items have to have different names.
+fn bundles_among(remaining: Valuation, division: Division) -> Bundles {
+  items = division.valuation.items
+  division.bundles().map(bundle => {
+    bundle.filter_map(at => remaining.items.find_where(each => each.name == items[at].name))
+  })
+}
+
+fn expect_remains(division: Division, positions: [Int]) {
+  var gone = List<Item>()
+  for position in positions {
+    item = division.valuation.items.get(position) else {
+      expect division.report_without(positions) fails :unknown_item(named) and named == position
+      return
+    }
+
+    if gone.has(item) {
+      expect division.report_without(positions) fails :given_twice(named) and named == position
+      return
+    }
+
+    gone.push(item)
+  }
+
+  remaining = Valuation.new(
+    division.valuation.recipients,
+    division.valuation.items.filter(each => not gone.has(each)),
+  )
+  expected = Report.audit(remaining, bundles_among(remaining, division))
+  report = division.report_without(positions)
+  expect report.valuation.items == remaining.items and report.bundles == expected.bundles
+  expect report.views == expected.views and "{report}" == "{expected}"
+}
+
 fn expect_withdrawn(edit division: Division, position: Int) -> Outcome {
   before = copy division
   items = before.valuation.items
@@ -28,9 +61,10 @@ fn expect_withdrawn(edit division: Division, position: Int) -> Outcome {
 
   remaining = Valuation.new(before.valuation.recipients, items.filter(each => each != item))
   rows = rows_of(remaining)
-  bundles: Bundles = before.bundles().map(bundle => {
-    bundle.filter_map(at => remaining.items.find_where(each => each.name == items[at].name))
-  })
+  bundles = bundles_among(remaining, before)
+
+  // Refused or not, it's numbered as in the report of what would remain.
+  expect before.report_without([position]).bundles == bundles
 
   if unfair_pairs(rows, bundles).first() is some(pair) {
     expect division.withdraw(position) fails :unfair(named, viewer, holder)
@@ -100,4 +134,19 @@ test "withdrawing follows the rules for all values of 0 to 2, with two recipient
   }
 
   expect outcomes == Set.of(Outcome.all)
+}
+
+test "what would remain follows the rules for any positions, good or bad, in any order" (
+  seed: u64,
+) {
+  var rng = random.new(seed)
+  valuation = valuation_of(random_rows(edit rng))
+  count = valuation.items.size
+  for division in [Division.by_turns(valuation), Division.by_envy_cycles(valuation)] {
+    var positions = List.filled_by(count, position => Int(position))
+    rng.shuffle(edit positions)
+    for given in 0..=count { expect_remains(division, positions[..given]) }
+
+    expect_remains(division, List.filled_by(rng.below(6), _ => rng.below(count + 2) - 1))
+  }
 }
