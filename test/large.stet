@@ -42,6 +42,42 @@ fn withdraw_some(take division: Division) {
   }
 }
 
+// Leaves out 1,000 items, spread over the list and given from last to first.
+fn report_without_some(division: Division) {
+  count = division.valuation.items.size
+  positions = List.filled_by(1000, at => count - 1 - at * (count / 1000))
+  started = Clock.monotonic()
+  report = division.report_without(positions)
+  Console.print("  reporting without 1,000 items: {Clock.monotonic() - started}")
+  if report.valuation.items.size != count - 1000 { panic("the wrong number of items remain") }
+}
+
+// The items are dealt round to ten recipients. Each envies the next by two points, except the
+// first, who is content only because of item 0.
+fn value_in_a_ring(viewer: Int, item: Int) -> Int {
+  if item % 10 == (viewer + 1) % 10 {
+    return if item / 10 == 1 { 3 } else { 1 }
+  }
+
+  if item % 10 != viewer { return 0 }
+  if item == 0 { 3 } else { 1 }
+}
+
+fn withdraw_into_a_loop() {
+  items = List.filled_by(100_000, at => Item {
+    name: "item {at}",
+    values: List.filled_by(10, viewer => value_in_a_ring(viewer, at)),
+  })
+
+  bundles = List.filled_by(10, holder => List.filled_by(10_000, at => Size(at * 10 + holder)))
+  recipients = List.filled_by(10, at => "recipient {at}")
+  var division = Division.from_bundles(Valuation.new(recipients, items), bundles)
+  started = Clock.monotonic()
+  trades = division.withdraw(0).trades
+  if "{trades}".count(" takes ") != 10 { panic("the loop of ten wasn't told") }
+  audit("withdrawing, with a trade among ten", division, started)
+}
+
 fn main() {
   for (recipients, items) in [(3, 1_000_000), (10, 100_000), (100, 10_000), (500, 1000)] {
     for spread in [10, 1_000_000] {
@@ -54,7 +90,11 @@ fn main() {
       var division = Division.by_envy_cycles(valuation)
       division.add(valuation.items[0])
       audit("envy cycles", division, started)
+      report_without_some(division)
       withdraw_some(division)
     }
   }
+
+  Console.print("10 recipients, 100000 items, divided by hand")
+  withdraw_into_a_loop()
 }
