@@ -20,7 +20,9 @@ import ./valuation { InvalidValues, Item, Valuation, is_fault_in_item, is_well_v
 import ./withdrawal_lemmas {
   no_item_is_mistaken, only_the_holder_loses, withdrawing_keeps_each_once,
 }
-import ./withdrawal_rules { after_withdrawal, has_the_other_items }
+import ./withdrawal_rules {
+  after_withdrawal, are_good_positions, has_the_other_items, is_first_bad_position, is_what_remains,
+}
 
 pub type Division { pub readonly valuation: Valuation, shares: Shares }
   claim @shares.bundles.size == @valuation.recipients.size
@@ -333,5 +335,21 @@ pub fn Division.report(self) -> Report {
 // Reports on what would remain without the items at these positions, fair or not. The other items
 // keep their order and holders, and are renumbered as in `withdraw`. Nothing is traded.
 pub fn Division.report_without(self, positions: [Int]) -> Report fails InvalidPositions {
+  claim succeeds == are_good_positions(positions, @valuation.items.size)
+  claim if fails fault {
+    is_first_bad_position(fault, positions, @valuation.items.size)
+  }
+
+  // It lacks exactly the given items, and moves no other.
+  claim if succeeds {
+    result.valuation.recipients == @valuation.recipients
+      and is_what_remains(
+        @valuation.items, @shares.bundles, positions, result.valuation.items, result.bundles,
+      )
+  }
+
+  claim terminates
+  claim never panics
+
   report_on_remains(@valuation, @shares.bundles, positions)
 }

@@ -105,6 +105,8 @@ internal fn Valuation.without(self, position: Size) -> Valuation {
 // The same recipients, and just the items at these positions.
 internal fn Valuation.only(self, positions: [Size]) -> Valuation {
   proved require every position in positions { position < @items.size }
+  claim result.recipients == @recipients
+  claim result.items == positions.map(position => @items[position])
 
   Valuation { recipients: @recipients, items: positions.map(position => @items[position]) }
 }

@@ -1,9 +1,12 @@
-// Why a withdrawal leaves the other items as they were. Nothing here is compiled.
+// Why withdrawing an item, or leaving several out, keeps the others as they were. Nothing here is
+// compiled.
 
 import ./exchange_lemmas { an_item_has_one_holder }
 import ./rules { gives_each_once, times_given, value_of, worth_of }
 import ./valuation { Item }
-import ./withdrawal_rules { after_withdrawal, has_the_other_items, renumbered }
+import ./withdrawal_rules {
+  after_withdrawal, has_the_other_items, is_rest_of, kept_positions, renumbered,
+}
 
 pub proof fn withdrawing_keeps_each_once(bundles: [List<Size>], withdrawn: Size, item_count: Size) {
   require gives_each_once(bundles, item_count) and withdrawn < item_count
@@ -85,5 +88,58 @@ pub proof fn no_item_is_mistaken(items: [Item], bundles: [List<Size>], withdrawn
       items.without(withdrawn),
       renumbered(bundle, withdrawn),
     )
+  }
+}
+
+pub proof fn leaving_out_keeps_each_once(
+  before: [List<Size>],
+  item_count: Size,
+  gone: [Int],
+  kept: [Size],
+  after: [List<Size>],
+) {
+  require gives_each_once(before, item_count) and kept == kept_positions(item_count, gone)
+  require after.size == before.size
+    and every holder, rest in after { is_rest_of(rest, before[holder], gone, kept) }
+  claim gives_each_once(after, kept.size)
+
+  prove every item in 0..kept.size { times_given(after, item) == 1 } by {
+    leaving_out_keeps_the_totals(before, gone, kept, after, item)
+  }
+}
+
+proof fn leaving_out_keeps_the_totals(
+  before: [List<Size>],
+  gone: [Int],
+  kept: [Size],
+  after: [List<Size>],
+  item: Size,
+) {
+  require item < kept.size and not gone.has(kept[item]) and kept.all_distinct(each => each)
+  require after.size == before.size
+    and every holder, rest in after { is_rest_of(rest, before[holder], gone, kept) }
+  claim times_given(after, item) == times_given(before, kept[item])
+
+  if after.size > 0 {
+    last = after.size - 1
+    leaving_out_keeps_the_totals(before[..last], gone, kept, after[..last], item)
+    leaving_out_keeps_the_counts(before[last], gone, kept, after[last], item)
+  }
+}
+
+proof fn leaving_out_keeps_the_counts(
+  bundle: [Size],
+  gone: [Int],
+  kept: [Size],
+  rest: [Size],
+  item: Size,
+) {
+  require item < kept.size and not gone.has(kept[item]) and kept.all_distinct(each => each)
+  require is_rest_of(rest, bundle, gone, kept)
+  claim rest.count(each => each == item) == bundle.count(each => each == kept[item])
+
+  if bundle.last() is some(last) {
+    earlier = if gone.has(last) { rest } else { rest[..rest.size - 1] }
+    leaving_out_keeps_the_counts(bundle[..bundle.size - 1], gone, kept, earlier, item)
   }
 }
