@@ -66,6 +66,7 @@ repeat. A value is any whole number from 0 up, and everyone may use their own sc
 | `division.improve()` | Makes gifts and swaps that hurt nobody, and returns them as an `Improvement`. It's the only call that splits bundles. |
 | `division.bundles()` | Has a list of items' positions for each recipient. `division.valuation` has the items. |
 | `division.report()` | Returns a `Report`. |
+| `division.report_without(positions)` | Returns a `Report` on what would remain without those items, fair or not, and changes nothing. **The items that remain are renumbered.** It fails with `InvalidPositions`. |
 | `Report.audit(valuation, bundles)` | Reports on any division, fair or not. It fails with `InvalidBundles` unless each recipient has a bundle and each item is in exactly one. |
 | `report.is_fair()` | Says whether all envy comes down to one item. |
 | `report.exchanges()` | Lists every helpful gift and swap, even in an unfair audit, as `Exchanges`. |
@@ -127,12 +128,91 @@ A refusal changes nothing, and is one of these:
 | `:unknown_item(position)` | No item has that position. | `there is no item 3` |
 | `:unfair(item, viewer, holder)` | Without the item, and before any trade, `viewer` would envy `holder` by more than one item. It names the first such viewer, and the first whom they'd envy that much. | `without item 1, recipient 0 would envy recipient 1 by more than one item` |
 
-So an item that's really gone can be refused, because what's left wouldn't be fair. If several items
-are gone, try the others first. Otherwise some other item has to move: list the items that remain,
-and either divide them afresh or give `from_bundles` a division that you've mended by hand.
+So an item that's really gone can be refused, because what's left wouldn't be fair. The next section
+says how to go on.
 
 With ten recipients, a withdrawal takes about 0.03 s for 100,000 items. It copies the items, so its
 time and memory grow with their number.
+
+## What would remain
+`division.report_without(positions)` reports on what would remain without the items at those
+positions, fair or not. Give their present positions, in any order. The other items keep their order
+and holders, and are renumbered as withdrawing does. Nothing is traded, and the division doesn't
+change.
+
+It's an ordinary report, so you can take its `valuation` and `bundles`, mend the bundles if they
+aren't fair, and carry on by `from_bundles`. This program is demo/sold_piano.stet:
+
+```stet
+import fair/envyfree { Division, Item, Valuation }
+
+fn main() {
+  var division = Division.by_envy_cycles(
+    Valuation.new(
+      ["Ann", "Bo"],
+      [
+        Item { name: "the piano", values: [10, 10] },
+        Item { name: "the clock", values: [6, 6] },
+        Item { name: "the rug", values: [5, 5] },
+      ],
+    )
+  )
+
+  // The piano was sold, and it was all that Ann had.
+  _ = division.withdraw(0) catch refusal { Console.print("Refused: {refusal}\n") }
+
+  remains = division.report_without([0])
+  Console.print("{remains}")
+
+  // The clock is now item 0, and the rug item 1. Move the rug to Ann, and carry on.
+  var bundles = copy remains.bundles
+  bundles[0].push(bundles[1].remove(1))
+  division = Division.from_bundles(remains.valuation, bundles)
+  Console.print("{division.report()}")
+}
+```
+
+That prints:
+
+```text
+Refused: without item 0, recipient 0 would envy recipient 1 by more than one item
+
+Ann gets  nothing
+Bo gets   the clock, the rug
+
+Bundle of     Ann  Bo
+Worth to Ann    0  11
+Worth to Bo     0  11
+
+Ann envies Bo (11 to 0). Setting aside the clock doesn't end that (5 to 0).
+Not fair: some envy goes beyond one item.
+
+Ann gets  the rug
+Bo gets   the clock
+
+Bundle of     Ann  Bo
+Worth to Ann    5   6
+Worth to Bo     5   6
+
+Ann envies Bo (6 to 5). Setting aside the clock ends that (0 to 5).
+Fair: any envy comes down to one item.
+```
+
+**The positions in that report are the new ones,** even where it prints them, as in `chair #3`. Use
+them with its own items, or with the division that you carry on with, and not with the old division.
+
+If several items are gone, give them all at once. What remains may be fair even though each one's
+withdrawal is refused, and then `from_bundles` takes the report's bundles as they are, and trades
+away any loops.
+
+A refusal names the first position in your list that's at fault:
+
+| `InvalidPositions` | When | It prints as |
+|-|-|-|
+| `:unknown_item(position)` | No item has that position. | `there is no item 4` |
+| `:given_twice(position)` | It's earlier in the list too. | `position 2 is given twice` |
+
+With ten recipients and 100,000 items, reporting without 1,000 of them takes about 0.02 s.
 
 ## Gifts and swaps
 A fair division can still be wasteful. An *exchange* between two recipients is a gift of one item, or
@@ -207,6 +287,9 @@ step_rules.stet and withdrawal_rules.stet:
   After that, only trades change the bundles. Carried out in order on what remained, the trades that
   it returns give exactly the new bundles, with the gains stated and the takers in order. Only the
   holder can be worse off, and by no more than the item was worth to them.
+- **What would remain.** The list and each bundle in `report_without` lack exactly the given items.
+  The others keep their names, values, order and holders. It's refused exactly when a position has no
+  item or is given twice, and the reason names the first such position and its fault.
 - **Trades.** Bundles are traded whole, and only when envy forms a loop. Whoever's bundle is traded
   gets one that they envy at that point.
 - **The report.** Each worth in `views` is right, envy is shown exactly where there is some, and the
@@ -230,8 +313,8 @@ step_rules.stet and withdrawal_rules.stet:
   without the item, and before any trade, someone would envy by more than one item. The reason given
   is true, and nothing changes.
 - **Finishing.** Listing values, dividing, adding, withdrawing, improving, auditing, `report()`,
-  `is_fair()`, `exchanges()` and printing a report, a list, the steps or the trades always finish,
-  and never panic or overflow, so long as memory lasts.
+  `report_without`, `is_fair()`, `exchanges()` and printing a report, a list, the steps or the
+  trades always finish, and never panic or overflow, so long as memory lasts.
 
 The proofs take the standard library and the `unicode` and `bitset` packages on trust.
 
@@ -261,4 +344,4 @@ turns or envy cycles, adding and improving never refuse for unfairness.
 tests/model.tests also compares both methods, the audit and the `Unfair` refusal with a slow,
 separate reading of the spec, in case a definition that the proofs use is itself wrong.
 tests/exchange_model.tests does the same for listing and improving, and tests/withdrawal_model.tests
-for withdrawing.
+for withdrawing and for what would remain.
