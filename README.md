@@ -256,17 +256,25 @@ every recipient. So its time and its memory grow with the square of the number o
 with the number of recipients too.
 
 Each step of improving costs at least recipients × (items + recipients), and at worst about as much
-as listing. There are usually no more steps than about one for each item, so that time also grows
-with the square of the items. But where most swaps are blocked there can be over ten for each item,
-and the time has grown with the cube. These times are for divisions by envy cycles, and the last
-column is for values that came from a search for slow ones:
+as listing. Finding that no step is left also tries every pair of items, even if none was ever made.
+With ten recipients and items that are all worth the same, that takes 0.3 s for 10,000 items, and
+**45 s for 100,000**.
 
-| Recipients | Items | Listing | Improving, random values | Opposite tastes | Slow values |
+Most values take no more than a step or two for each item, so that improving's time also grows with
+the square of the items. But some take over a hundred for each, and more as the items grow in number.
+Their time has grown with the cube, or a little faster. These times are for divisions by envy cycles,
+with the number of steps in brackets:
+
+| Recipients | Items | Listing, at most | Improving, random values | Opposite tastes | Slow values |
 |-:|-:|-:|-:|-:|-:|
-| 10 | 1,000 | 0.04 s | 0.01 s | 0.1 s | 2 s |
-| 10 | 3,000 | 0.4 s | 0.04 s | 1 s | 46 s |
-| 100 | 1,000 | 0.2 s | 0.2 s | 1.5 s | 7 s |
-| 500 | 1,000 | 3 s | 3 s | 4 s | 26 s |
+| 10 | 1,000 | 0.03 s | 0.004 s (35) | 0.05 s (903) | 3.4 s (52,145) |
+| 10 | 3,000 | 0.2 s | 0.03 s (41) | 0.7 s (2,704) | 105 s (378,991) |
+| 100 | 1,000 | 0.14 s | 0.1 s (204) | 1.1 s (1,530) | 30 s (52,145) |
+| 500 | 1,000 | 1.5 s | 1.4 s (135) | 3.2 s (375) | 395 s (52,145) |
+
+The slow values came from a search, and aren't a limit: others may be slower still. So may your
+machine, as another took 139 s in place of the 105 s. slow/improving_times.stet has the values, and
+measures all of these.
 
 With 10,000 items a list can have over ten million lines, and printing it takes gigabytes.
 
