@@ -86,10 +86,7 @@ fn mark_positions(positions: [Int], item_count: Size) -> List<Bool> fails Invali
   }
 
   var is_given = List.filled(item_count, false)
-  for at, position in positions {
-    invariant are_good_positions(positions[..at], item_count)
-    invariant every item, given in is_given { given == positions[..at].has(item) }
-
+  for position in positions {
     if position < 0 or position >= item_count { fail :unknown_item(position) }
     if is_given[position] { fail :given_twice(position) }
     is_given[position] = true

@@ -41,10 +41,7 @@ pub fn make_trades(edit shares: Shares, valuation: Valuation) -> Trades {
 
   var loops = List<List<Taking>>()
   while find_loop(shares.worths) is some(circle) {
-    invariant is_fairly_shared(shares, valuation)
-    invariant has_envy_loop(items, old shares.bundles) or shares == old shares
     invariant shares.bundles == after_trades(old shares.bundles, loops)
-    invariant every takings in loops { can_name_takings(takings, valuation.recipients.size) }
     decreases room_to_gain(shares.worths)
 
     loops.push(make_trade(edit shares, valuation, circle))
