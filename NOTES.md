@@ -42,8 +42,10 @@
   bundles.
 - Of those whom nobody envies, the one who values an item most gets it.
 - Values are whole numbers, so rounding never decides whether someone envies.
-- A picker may not pass, even if they value nothing that's left. Improving deals with unwanted items.
-- Printed text has no direction marks, and the README warns of what that does to right-to-left names.
+- A picker may not pass, even if they value nothing that's left. Improving deals with unwanted
+  items.
+- Printed text has no direction marks, and the README warns of what that does to right-to-left
+  names.
 - Thousands of recipients are out of scope.
 - A bundle that's worth exactly as much as my own isn't envied.
 - A bundle lists its items in the order they were put in it.
@@ -52,8 +54,8 @@
   than one item, and the first whom they envy that much.
 - If envy forms several loops at once, they're traded one at a time, and the same input always
   gives the same division.
-- A printed report numbers all the recipients if one's name is blank or ends in `#` and digits, or if
-  two look alike, ignoring case, spacing, unprintable characters and how an accent was typed. It
+- A printed report numbers all the recipients if one's name is blank or ends in `#` and digits, or
+  if two look alike, ignoring case, spacing, unprintable characters and how an accent was typed. It
   numbers all the items for the same reasons, or if one has a comma or is called "nothing". Letters
   that only resemble each other, such as a Latin and a Cyrillic "a", count as different.
 - A printed report replaces any control character in a name, so a name can't add a line to it. It

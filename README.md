@@ -75,21 +75,21 @@ repeat. A value is any whole number from 0 up, and everyone may use their own sc
 
 If a printed name ends in `#` and digits, those digits are its position. So if any item's own name
 ends that way, ignoring spacing and unprintable characters, all the items are numbered, as in
-`box #2 #1`, which is at position 1. The same goes for recipients. Only the digits 0 to 9 at the very
-end count. A number elsewhere, as in `#2 pencil`, `box #2 (oak)` or `box 2`, is just part of the name:
-it isn't a position, and doesn't cause numbering.
+`box #2 #1`, which is at position 1. The same goes for recipients. Only the digits 0 to 9 at the
+very end count. A number elsewhere, as in `#2 pencil`, `box #2 (oak)` or `box 2`, is just part of
+the name: it isn't a position, and doesn't cause numbering.
 
 When dividing, a tie goes to whatever is listed first. Turns favor the early pickers, so shuffle
-the recipients if that matters. Envy cycles favor larger numbers, so give everyone the same budget of
-points. Either way the promise holds, but neither looks for the division with the least envy.
+the recipients if that matters. Envy cycles favor larger numbers, so give everyone the same budget
+of points. Either way the promise holds, but neither looks for the division with the least envy.
 
 Where text is shown in both directions, as in a browser, a Hebrew or Arabic name reverses the
 numbers in its row of the printed table. For such names, draw the table yourself from
 `report.views`.
 
-Ten recipients share three million items in a few seconds. With envy cycles, each item costs at least
-the square of the number of recipients: 500 recipients and 1,000 items take about a second, and
-1,500 recipients and 3,000 items nearly a minute.
+Ten recipients share three million items in a few seconds. With envy cycles, each item costs at
+least the square of the number of recipients: 500 recipients and 1,000 items take about a second,
+and 1,500 recipients and 3,000 items nearly a minute.
 
 ## Withdrawing an item
 If an item turns out to be sold, broken or someone else's, withdraw it by its position:
@@ -128,8 +128,8 @@ A refusal changes nothing, and is one of these:
 | `:unknown_item(position)` | No item has that position. | `there is no item 3` |
 | `:unfair(item, viewer, holder)` | Without the item, and before any trade, `viewer` would envy `holder` by more than one item. It names the first such viewer, and the first whom they'd envy that much. | `without item 1, recipient 0 would envy recipient 1 by more than one item` |
 
-So an item that's really gone can be refused, because what's left wouldn't be fair. The next section
-says how to go on.
+So an item that's really gone can be refused, because what's left wouldn't be fair. The next
+section says how to go on.
 
 With ten recipients, a withdrawal takes about 0.03 s for 100,000 items. It copies the items, so its
 time and memory grow with their number.
@@ -215,11 +215,11 @@ A refusal names the first position in your list that's at fault:
 With ten recipients and 100,000 items, reporting without 1,000 of them takes about 0.02 s.
 
 ## Gifts and swaps
-A fair division can still be wasteful. An *exchange* between two recipients is a gift of one item, or
-a swap of one for one. It's *helpful* if by their own values neither loses and at least one gains.
-It's *blocked* if straight afterward anyone would envy by more than one item, even someone who
-already did. Exchanges among three people, or of several items for one, aren't sought, so a better
-division may remain.
+A fair division can still be wasteful. An *exchange* between two recipients is a gift of one item,
+or a swap of one for one. It's *helpful* if by their own values neither loses and at least one
+gains. It's *blocked* if straight afterward anyone would envy by more than one item, even someone
+who already did. Exchanges among three people, or of several items for one, aren't sought, so a
+better division may remain.
 
 ```stet
 Console.print("{division.report().exchanges()}")  // What could be done.
@@ -252,8 +252,8 @@ Bundles change hands: Ann takes Bo's (+1); Bo takes Ann's (+1).
 ```
 
 **How the time grows.** Listing tries every pair of items, and checks each helpful exchange with
-every recipient. So its time and its memory grow with the square of the number of items, and its time
-with the number of recipients too.
+every recipient. So its time and its memory grow with the square of the number of items, and its
+time with the number of recipients too.
 
 Each step of improving costs at least recipients × (items + recipients), and at worst about as much
 as listing. Finding that no step is left also tries every pair of items, even if none was ever made.
@@ -261,9 +261,9 @@ With ten recipients and items that are all worth the same, that takes 0.3 s for 
 **45 s for 100,000**.
 
 Most values take no more than a step or two for each item, so that improving's time also grows with
-the square of the items. But some take over a hundred for each, and more as the items grow in number.
-Their time has grown with the cube, or a little faster. These times are for divisions by envy cycles,
-with the number of steps in brackets:
+the square of the items. But some take over a hundred for each, and more as the items grow in
+number. Their time has grown with the cube, or a little faster. These times are for divisions by
+envy cycles, with the number of steps in brackets:
 
 | Recipients | Items | Listing, at most | Improving, random values | Opposite tastes | Slow values |
 |-:|-:|-:|-:|-:|-:|
@@ -280,7 +280,7 @@ With 10,000 items a list can have over ten million lines, and printing it takes 
 
 ## What's proved
 For all inputs, against the definitions in rules.stet, wording.stet, exchange_rules.stet,
-step_rules.stet and withdrawal_rules.stet:
+step_rules.stet, withdrawal_rules.stet and numbering.stet:
 - **The promises.** In every `Division`, however it was made or changed, each item goes to exactly
   one recipient, nobody prefers another's bundle once its best item is set aside, and envy forms no
   loop.
@@ -296,8 +296,8 @@ step_rules.stet and withdrawal_rules.stet:
   it returns give exactly the new bundles, with the gains stated and the takers in order. Only the
   holder can be worse off, and by no more than the item was worth to them.
 - **What would remain.** The list and each bundle in `report_without` lack exactly the given items.
-  The others keep their names, values, order and holders. It's refused exactly when a position has no
-  item or is given twice, and the reason names the first such position and its fault.
+  The others keep their names, values, order and holders. It's refused exactly when a position has
+  no item or is given twice, and the reason names the first such position and its fault.
 - **Trades.** Bundles are traded whole, and only when envy forms a loop. Whoever's bundle is traded
   gets one that they envy at that point.
 - **The report.** Each worth in `views` is right, envy is shown exactly where there is some, and the
@@ -309,7 +309,8 @@ step_rules.stet and withdrawal_rules.stet:
   is right. A number after a name is the right position, and a name that's repeated always has one.
   So does a name that ends in `#` and digits, as it's read when names are compared.
 - **The list of exchanges.** `offers` has every helpful exchange once and no other, in the order
-  above, with the right gains. Each has a block exactly when it's blocked, which names the right pair.
+  above, with the right gains. Each has a block exactly when it's blocked, which names the right
+  pair.
 - **Improving.** Nobody is worse off, and every helpful exchange that's left is blocked. Carried out
   in order on the old bundles, the steps give exactly the new ones, with the gains stated. Each
   exchange is the first helpful one that isn't blocked, and is made only when envy forms no loop.
