@@ -83,3 +83,20 @@ test "a refusal passes over envy that one item ends, and names the first pair th
     holder: 2,
   }
 }
+
+fn expect_same_refusal(bundles: [List<Size>], reason: Str) {
+  valuation = valuation_of([[1, 1, 1], [1, 1, 1]])
+  expect Report.audit(valuation, bundles) fails fault and "{fault}" == reason
+  expect Division.from_bundles(valuation, bundles) fails InvalidBundles(fault)
+    and "{fault}" == reason
+}
+
+test "of several faults in the bundles, auditing and carrying on name the same one" {
+  expect_same_refusal(
+    [[7]],
+    "there has to be one bundle for each recipient, which is 2, but there are 1",
+  )
+  expect_same_refusal([[1, 1], [7]], "item 1 is given more than once")
+  expect_same_refusal([[7], [1, 1]], "there is no item 7")
+  expect_same_refusal([[2], []], "item 0 is given to nobody")
+}

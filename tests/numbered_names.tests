@@ -38,6 +38,22 @@ test "numbered teams, and numbers that don't count" {
     == "Team #2 #1 gives #2 pencil to Team #1 #0 (Team #2 #1 +0, Team #1 #0 +1).\n"
 }
 
+test "numbered teams in a trade" {
+  var division = Division.by_envy_cycles(
+    Valuation.new(
+      ["Team #1", "Team #2"],
+      [
+        Item { name: "the lamp", values: [1, 1] },
+        Item { name: "the clock", values: [2, 1] },
+        Item { name: "the rug", values: [1, 2] },
+      ],
+    )
+  )
+  expect "{division.withdraw(0).trades}"
+    == "Bundles change hands: Team #1 #0 takes Team #2 #1's (+1); "
+      + "Team #2 #1 takes Team #1 #0's (+1).\n"
+}
+
 // Each name begins with a letter that the package's own words don't have, so that it can be found.
 const initials: List<(Char, Int)> = [('X', 0), ('Y', 1), ('P', 0), ('Q', 1), ('R', 2)]
 const pieces: List<Text> = ["#", "1", "90", "~", " ", "\u{200b}", "\t"]

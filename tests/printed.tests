@@ -230,6 +230,16 @@ test "the text is right for each pair of odd names" {
   }
 }
 
+test "letters that only resemble each other count as different, but capitals don't" {
+  items = [Item { name: "the lamp", values: [3, 1] }, Item { name: "the clock", values: [1, 4] }]
+  cyrillic = "{Division.by_turns(Valuation.new(["Anna", "\u{410}nna"], items)).report()}"
+  expect cyrillic.starts_with("Anna gets  the lamp\n\u{410}nna gets  the clock\n")
+  expect not cyrillic.has('#')
+
+  capitals = "{Division.by_turns(Valuation.new(["Anna", "ANNA"], items)).report()}"
+  expect capitals.starts_with("Anna #0 gets  the lamp\nANNA #1 gets  the clock\n")
+}
+
 test "worths that are too large for an Int are printed in full" {
   gem = Item { name: "a gem", values: [Int.max_value(), 0] }
   expect "{Report.audit(Valuation.new(["Ann", "Bo"], [gem, gem, gem]), [[], [0, 1, 2]])}" == """

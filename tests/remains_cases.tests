@@ -1,6 +1,6 @@
 // Worked cases of reporting on what would remain without some items, as a user sees them.
 
-import envyfree { Division, InvalidPositions }
+import envyfree { Division, InvalidPositions, Unfair }
 
 import ./exchange_cases { estate }
 
@@ -76,6 +76,21 @@ test "names are numbered by what remains, with the new positions" {
   division = Division.by_turns(estate([("box #1", [3, 1]), ("lamp", [1, 4]), ("rug", [2, 1])]))
   expect "{division.report_without([0])}".starts_with("Ann gets  rug\nBo gets   lamp\n")
   expect "{division.report_without([1])}".starts_with("Ann gets  box #1 #0, rug #1\n")
+}
+
+test "exchanges in what would remain have the new positions" {
+  division =
+    Division.by_envy_cycles(estate([("the piano", [10, 10]), ("chair", [6, 6]), ("chair", [4, 0])]))
+  expect division.bundles() == [[0], [1, 2]]
+
+  remains = division.report_without([0])
+  expect remains.bundles == [[], [0, 1]] and not remains.is_fair()
+  expect Division.from_bundles(remains.valuation, remains.bundles) fails Unfair {
+    viewer: 0,
+    holder: 1,
+  }
+
+  expect "{remains.exchanges()}" == "Bo gives chair #1 to Ann (Bo +0, Ann +4).\n"
 }
 
 test "a refusal reads as a sentence" {

@@ -216,3 +216,32 @@ test "two loops are told in order, with names as in the report" {
     """
   expect division.bundles() == [[2], [0], [1]]
 }
+
+test "withdrawing doesn't undo adding, but a copy keeps what was" {
+  var division = Division.by_turns(estate([("the lamp", [1, 2])]))
+  expect division.bundles() == [[0], []]
+  saved = copy division
+  division.add(Item { name: "the clock", values: [2, 1] })
+  expect division.bundles() == [[1], [0]]
+
+  sold = division.withdraw(1)
+  expect_withdrawal(sold, "the clock", [2, 1], ann)
+  expect sold.trades.loops == [] and division.bundles() == [[], [0]]
+  expect saved.valuation.items == [Item { name: "the lamp", values: [1, 2] }]
+  expect saved.bundles() == [[0], []]
+}
+
+test "one recipient" {
+  var division =
+    Division.by_turns(estate([("the lamp", [1]), ("the clock", [3]), ("the rug", [0])]))
+  expect division.bundles() == [[1, 0, 2]]
+  expect division.improve().steps == []
+
+  sold = division.withdraw(1)
+  expect_withdrawal(sold, "the clock", [3], ann)
+  expect sold.trades.loops == [] and division.bundles() == [[0, 1]]
+
+  remains = division.report_without([0])
+  expect remains.valuation.items == [Item { name: "the rug", values: [0] }]
+  expect remains.bundles == [[0]]
+}
