@@ -4,7 +4,6 @@ must only panic explicitly
 
 import ./rules { gives_each_once, times_given, worth_of }
 import ./valuation { Valuation }
-import ./withdrawal_rules { renumbered }
 
 pub type InvalidBundles =
   | wrong_bundle_count(expected: Size, found: Size)
@@ -75,13 +74,12 @@ pub fn check_bundles(valuation: Valuation, bundles: [List<Size>]) fails InvalidB
   if is_given.find(false) is some(item) { fail :given_to_nobody(item) }
 }
 
-// Leaves an item out of a bundle, and moves each later item's position down by one.
-pub fn bundle_without(bundle: [Size], withdrawn: Size) -> List<Size> {
-  claim result == renumbered(bundle, withdrawn)
+pub fn holder_of(bundles: [List<Size>], item: Size) -> Size {
+  proved require times_given(bundles, item) == 1
+  claim result < bundles.size and bundles[result].has(item)
 
-  bundle
-    .filter(item => item != withdrawn)
-    .map(item => if item > withdrawn { Size(item - 1) } else { item })
+  prove any bundle in bundles { bundle.has(item) }
+  bundles.find_where(bundle => bundle.has(item)) else panic("every item is in a bundle")
 }
 
 // What a bundle is worth to one recipient. In an i128, no list of Ints is long enough to overflow.

@@ -2,26 +2,25 @@
 
 must only panic explicitly
 
-import ./bundles { InvalidBundles, bundle_without, is_fault_in_bundles }
+import ./bundles { InvalidBundles, check_bundles, holder_of, is_fault_in_bundles }
 import ./exchange_rules { are_all_blocked }
 import ./improving { Improvement, improve_shares }
 import ./lemmas
-import ./remains { InvalidPositions, report_on_remains }
-import ./report { Report, report_on }
+import ./remains { InvalidPositions, check_positions, leave_out }
+import ./report { Report, report_on, views_of }
 import ./rules {
   gives_each_once, has_envy_loop, is_by_envy_cycles, is_by_turns, is_fair, is_first_unfair_pair,
-  is_handed_out, is_traded, nobody_loses, times_given, value_of, worth_of,
+  is_handed_out, is_traded, nobody_loses, value_of, worth_of,
 }
 import ./shares { Shares, settled_shares_have_no_loop }
 import ./step_rules { after_steps, after_trades, are_true_steps, are_true_trades }
 import ./trades { Trades, make_trades }
 import ./turns { take_turns }
 import ./valuation { InvalidValues, Item, Valuation, is_fault_in_item, is_well_valued }
-import ./withdrawal_lemmas {
-  no_item_is_mistaken, only_the_holder_loses, withdrawing_keeps_each_once,
-}
+import ./withdrawal_lemmas { one_item_leaves_the_list, only_the_holder_loses }
 import ./withdrawal_rules {
-  after_withdrawal, are_good_positions, has_the_other_items, is_first_bad_position, is_what_remains,
+  are_good_positions, has_the_other_items, is_first_bad_position, remaining_bundles,
+  remaining_items,
 }
 
 pub type Division { pub readonly valuation: Valuation, shares: Shares }
@@ -133,17 +132,20 @@ pub fn Division.from_bundles(take valuation: Valuation, take bundles: List<List<
   claim terminates
   claim never panics
 
-  check_fair(Report.audit(valuation, bundles))
+  check_bundles(valuation, bundles)
+  check_fair(valuation, bundles)
   settle(valuation, bundles)
 }
 
-fn check_fair(report: Report) fails Unfair {
-  claim succeeds == is_fair(report.valuation.items, report.bundles)
+fn check_fair(valuation: Valuation, bundles: [List<Size>]) fails Unfair {
+  proved require bundles.size == valuation.recipients.size
+  proved require gives_each_once(bundles, valuation.items.size)
+  claim succeeds == is_fair(valuation.items, bundles)
   claim if fails Unfair { viewer, holder } {
-    is_first_unfair_pair(report.valuation.items, report.bundles, viewer, holder)
+    is_first_unfair_pair(valuation.items, bundles, viewer, holder)
   }
 
-  for viewer, row in report.views {
+  for viewer, row in views_of(valuation, bundles) {
     if row.find_where(view => view.envy is :beyond(_)) is some(holder) {
       fail Unfair { viewer, holder }
     }
@@ -212,22 +214,16 @@ pub fn Division.add(edit self, take item: Item) fails InvalidValues {
 pub fn Division.withdraw(edit self, position: Int) -> Withdrawal fails RefusedWithdrawal {
   spec items = old @valuation.items
   spec before = old @shares.bundles
+  spec remaining = remaining_bundles(before, [position])
 
-  claim succeeds
-    == (0 <= position < items.size
-      and is_fair(items.without(position), after_withdrawal(before, position)))
+  claim succeeds == (0 <= position < items.size and is_fair(items.without(position), remaining))
   claim if fails { self == old self }
   claim if fails refusal {
     match refusal {
       :unknown_item(item) => item == position and not (0 <= position < items.size)
       :unfair(item, viewer, holder) => item == position
         and item < items.size
-        and is_first_unfair_pair(
-          items.without(item),
-          after_withdrawal(before, item),
-          viewer,
-          holder,
-        )
+        and is_first_unfair_pair(items.without(item), remaining, viewer, holder)
     }
   }
 
@@ -237,22 +233,22 @@ pub fn Division.withdraw(edit self, position: Int) -> Withdrawal fails RefusedWi
       and result.holder < before.size
       and before[result.holder].has(position)
       and @valuation.items == items.without(position)
-      and is_traded(@valuation.items, after_withdrawal(before, position), @shares.bundles)
+      and is_traded(@valuation.items, remaining, @shares.bundles)
   }
 
   // Nothing moves without being told. Carried out in order on what remained, the trades give the
   // new bundles, with the gains stated.
   claim if succeeds {
     result.trades.recipients == @valuation.recipients
-      and are_true_trades(@valuation.items, after_withdrawal(before, position), result.trades.loops)
-      and @shares.bundles == after_trades(after_withdrawal(before, position), result.trades.loops)
+      and are_true_trades(@valuation.items, remaining, result.trades.loops)
+      and @shares.bundles == after_trades(remaining, result.trades.loops)
   }
 
   // No other item is lost or mistaken for its neighbor, and no two that were together are parted.
   claim if succeeds {
     every earlier in before {
       any bundle in @shares.bundles {
-        has_the_other_items(items, earlier, position, @valuation.items, bundle)
+        has_the_other_items(items, earlier, [position], @valuation.items, bundle)
       }
     }
   }
@@ -270,28 +266,20 @@ pub fn Division.withdraw(edit self, position: Int) -> Withdrawal fails RefusedWi
   claim never panics
 
   if position < 0 or position >= @valuation.items.size { fail :unknown_item(position) }
-
-  // What would remain is built apart, so that a refusal changes nothing.
-  valuation = @valuation.without(position)
-  bundles = @shares.bundles.map(bundle => bundle_without(bundle, position))
-  prove bundles == after_withdrawal(before, position)
-  proof withdrawing_keeps_each_once(before, position, items.size)
-  proof no_item_is_mistaken(items, before, position)
-  check_fair(report_on(valuation, bundles)) catch unfair {
+  (valuation, bundles) = leave_out(@valuation, @shares.bundles, [position])
+  proof one_item_leaves_the_list(items, position)
+  check_fair(valuation, bundles) catch unfair {
     fail :unfair(item: position, viewer: unfair.viewer, holder: unfair.holder)
   }
 
-  prove times_given(before, position) == 1
-  prove any bundle in before { bundle.has(position) }
-  holder = @shares.bundles.find_where(bundle => bundle.has(position))
-    else panic("every item is in a bundle")
+  item = @valuation.items[position]
+  holder = holder_of(@shares.bundles, position)
   proof only_the_holder_loses(items, before, position, holder)
   var shares = Shares.new(valuation, bundles)
   trades = make_trades(edit shares, valuation)
   proof settled_shares_have_no_loop(shares, valuation.items, valuation.items.size)
-  withdrawal = Withdrawal { item: @valuation.items[position], holder, trades }
   self = Division { valuation, shares }
-  withdrawal
+  Withdrawal { item, holder, trades }
 }
 
 // Makes the first helpful exchange that isn't blocked, trades away any loops, and starts again,
@@ -343,13 +331,27 @@ pub fn Division.report_without(self, positions: [Int]) -> Report fails InvalidPo
   // It lacks exactly the given items, and moves no other.
   claim if succeeds {
     result.valuation.recipients == @valuation.recipients
-      and is_what_remains(
-        @valuation.items, @shares.bundles, positions, result.valuation.items, result.bundles,
+      and result.valuation.items == remaining_items(@valuation.items, positions)
+      and result.bundles == remaining_bundles(@shares.bundles, positions)
+  }
+
+  // No item is mistaken for its neighbor.
+  claim if succeeds {
+    every holder, rest in result.bundles {
+      has_the_other_items(
+        @valuation.items,
+        @shares.bundles[holder],
+        positions,
+        result.valuation.items,
+        rest,
       )
+    }
   }
 
   claim terminates
   claim never panics
 
-  report_on_remains(@valuation, @shares.bundles, positions)
+  check_positions(positions, @valuation.items.size)
+  (valuation, bundles) = leave_out(@valuation, @shares.bundles, positions)
+  report_on(valuation, bundles)
 }

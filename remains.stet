@@ -1,13 +1,13 @@
-// Reports on what would remain of a division without some of its items.
+// Leaves items out of a division, both to withdraw one and to report on what would remain.
 
 must only panic explicitly
 
-import ./report { Report, report_on }
 import ./rules { gives_each_once }
 import ./valuation { Valuation }
-import ./withdrawal_lemmas { leaving_out_keeps_each_once }
+import ./withdrawal_lemmas { leaving_out_keeps_each_once, no_item_is_mistaken, one_more_item }
 import ./withdrawal_rules {
-  are_good_positions, is_first_bad_position, is_rest_of, is_what_remains, kept_positions,
+  are_good_positions, has_the_other_items, is_first_bad_position, kept_positions, new_position,
+  remaining_bundle, remaining_bundles, remaining_items,
 }
 
 pub type InvalidPositions = unknown_item(Int) | given_twice(Size)
@@ -21,76 +21,90 @@ InvalidPositions is Shown {
   }
 }
 
-pub fn report_on_remains(valuation: Valuation, bundles: [List<Size>], positions: [Int]) -> Report
-    fails InvalidPositions {
-  spec items = valuation.items
-  proved require bundles.size == valuation.recipients.size and gives_each_once(bundles, items.size)
-  claim succeeds == are_good_positions(positions, items.size)
-  claim if fails fault { is_first_bad_position(fault, positions, items.size) }
-  claim if succeeds {
-    result.valuation.recipients == valuation.recipients
-      and is_what_remains(items, bundles, positions, result.valuation.items, result.bundles)
+pub fn check_positions(positions: [Int], item_count: Size) fails InvalidPositions {
+  claim succeeds == are_good_positions(positions, item_count)
+  claim if fails fault { is_first_bad_position(fault, positions, item_count) }
+
+  var is_given = List.filled(item_count, false)
+  for at, position in positions {
+    invariant are_good_positions(positions[..at], item_count)
+    invariant every item, given in is_given { given == positions[..at].has(item) }
+
+    if position < 0 or position >= item_count { fail :unknown_item(position) }
+    if is_given[position] { fail :given_twice(position) }
+    is_given[position] = true
   }
-
-  is_gone = mark_positions(positions, valuation.items.size)
-  var kept = List<Size>(), new_positions = List<Size?>()
-  for item, gone in is_gone {
-    invariant kept == kept_positions(item, positions)
-    invariant new_positions.size == item and is_renumbering(new_positions, kept, positions)
-
-    new_positions.push(if gone { none } else { kept.size })
-    if not gone { kept.push(item) }
-  }
-
-  remaining = bundles.map(bundle => bundle.filter_map(item => new_positions[item]))
-  prove every holder, rest in remaining { is_rest_of(rest, bundles[holder], positions, kept) } by {
-    renumbering_leaves_the_rest(bundles[holder], new_positions, kept, positions)
-  }
-
-  proof leaving_out_keeps_each_once(bundles, items.size, positions, kept, remaining)
-  report_on(valuation.only(kept), remaining)
 }
 
-// `new_positions` leads from an item's old position to its new one, and `kept` leads back.
-spec fn is_renumbering(new_positions: [Size?], kept: [Size], gone: [Int]) -> Bool {
-  every item, new_position in new_positions {
-    if new_position is some(at) {
-      at < kept.size and kept[at] == item and not gone.has(item)
+// Returns the valuation and the bundles without the items that are gone, fair or not. They're built
+// apart from the old ones, so that a caller can still refuse them.
+pub fn leave_out(
+  valuation: Valuation,
+  bundles: [List<Size>],
+  gone: [Int],
+) -> (Valuation, List<List<Size>>) {
+  spec items = valuation.items
+  proved require gives_each_once(bundles, items.size)
+  proved require every position in gone { 0 <= position < items.size }
+  claim result.0.recipients == valuation.recipients
+  claim result.0.items == remaining_items(items, gone)
+  claim result.1 == remaining_bundles(bundles, gone)
+  claim gives_each_once(result.1, result.0.items.size)
+  claim every holder, rest in result.1 {
+    has_the_other_items(items, bundles[holder], gone, result.0.items, rest)
+  }
+
+  (kept, new_positions) = renumber(valuation.items.size, gone)
+  remaining = bundles.map(bundle => bundle.filter_map(item => new_positions[item]))
+  prove every holder, rest in remaining { rest == remaining_bundle(bundles[holder], gone) } by {
+    renumbering_leaves_the_rest(bundles[holder], new_positions, gone)
+  }
+
+  prove remaining == remaining_bundles(bundles, gone)
+  proof leaving_out_keeps_each_once(bundles, items.size, gone)
+  proof no_item_is_mistaken(items, bundles, gone)
+  (valuation.only(kept), remaining)
+}
+
+// Returns the old positions of the items that are kept, and each item's new position if it has one.
+fn renumber(item_count: Size, gone: [Int]) -> (List<Size>, List<Size?>) {
+  proved require every position in gone { 0 <= position < item_count }
+  claim result.0 == kept_positions(item_count, gone)
+  claim result.1.size == item_count and are_new_positions(result.1, gone)
+
+  var is_gone = List.filled(item_count, false)
+  for position in gone { is_gone[position] = true }
+  prove every item in 0..item_count { is_gone[item] == gone.has(item) }
+
+  var kept = List<Size>(), new_positions = List<Size?>()
+  for item in 0..item_count {
+    invariant kept == kept_positions(item, gone)
+    invariant new_positions.size == item and are_new_positions(new_positions, gone)
+
+    new_positions.push(if is_gone[item] { none } else { kept.size })
+    if not is_gone[item] { kept.push(item) }
+  }
+
+  (kept, new_positions)
+}
+
+spec fn are_new_positions(new_positions: [Size?], gone: [Int]) -> Bool {
+  every item, found in new_positions {
+    if found is some(at) {
+      not gone.has(item) and at == new_position(item, gone)
     } else {
       gone.has(item)
     }
   }
 }
 
-proof fn renumbering_leaves_the_rest(
-  bundle: [Size],
-  new_positions: [Size?],
-  kept: [Size],
-  gone: [Int],
-) {
-  require is_renumbering(new_positions, kept, gone)
+proof fn renumbering_leaves_the_rest(bundle: [Size], new_positions: [Size?], gone: [Int]) {
+  require are_new_positions(new_positions, gone)
   require every item in bundle { item < new_positions.size }
-  claim is_rest_of(bundle.filter_map(item => new_positions[item]), bundle, gone, kept)
+  claim bundle.filter_map(item => new_positions[item]) == remaining_bundle(bundle, gone)
 
   if bundle.size > 0 {
-    renumbering_leaves_the_rest(bundle[..bundle.size - 1], new_positions, kept, gone)
+    renumbering_leaves_the_rest(bundle[..bundle.size - 1], new_positions, gone)
+    one_more_item(bundle, gone)
   }
-}
-
-// Says of each item whether its position is among those given.
-fn mark_positions(positions: [Int], item_count: Size) -> List<Bool> fails InvalidPositions {
-  claim succeeds == are_good_positions(positions, item_count)
-  claim if fails fault { is_first_bad_position(fault, positions, item_count) }
-  claim if succeeds {
-    result.size == item_count and every item, given in result { given == positions.has(item) }
-  }
-
-  var is_given = List.filled(item_count, false)
-  for position in positions {
-    if position < 0 or position >= item_count { fail :unknown_item(position) }
-    if is_given[position] { fail :given_twice(position) }
-    is_given[position] = true
-  }
-
-  is_given
 }

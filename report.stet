@@ -65,10 +65,21 @@ pub fn Report.audit(valuation: Valuation, bundles: [List<Size>]) -> Report fails
   report_on(valuation, bundles)
 }
 
-pub fn report_on(valuation: Valuation, bundles: [List<Size>]) -> Report {
+pub fn report_on(take valuation: Valuation, take bundles: List<List<Size>>) -> Report {
   proved require bundles.size == valuation.recipients.size
   proved require gives_each_once(bundles, valuation.items.size)
-  claim result.valuation == valuation and result.bundles == bundles
+  claim result.valuation == old valuation and result.bundles == old bundles
+
+  views = views_of(valuation, bundles)
+  Report { valuation, bundles, views }
+}
+
+// The table of a report, for a caller who needs no copy of the items.
+pub fn views_of(valuation: Valuation, bundles: [List<Size>]) -> List<List<View>> {
+  proved require bundles.size == valuation.recipients.size
+  proved require gives_each_once(bundles, valuation.items.size)
+  claim result.size == bundles.size
+  claim every viewer, row in result { is_true_row(row, valuation.items, viewer, bundles) }
 
   var views = List<List<View>>()
   for viewer in 0..bundles.size {
@@ -76,7 +87,7 @@ pub fn report_on(valuation: Valuation, bundles: [List<Size>]) -> Report {
     views.push(bundles.map(bundle => view_of(valuation, viewer, bundle, own)))
   }
 
-  Report { valuation, bundles, views }
+  views
 }
 
 fn view_of(valuation: Valuation, viewer: Size, bundle: [Size], own: i128) -> View {

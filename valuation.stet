@@ -92,16 +92,6 @@ pub fn Valuation.add(edit self, take item: Item) fails InvalidValues {
   @items.push(item)
 }
 
-// The same recipients and items, less the item at this position.
-internal fn Valuation.without(self, position: Size) -> Valuation {
-  proved require position < @items.size
-  claim result.recipients == @recipients and result.items == @items.without(position)
-
-  var items = copy @items
-  items.remove(position)
-  Valuation { recipients: @recipients, items }
-}
-
 // The same recipients, and just the items at these positions.
 internal fn Valuation.only(self, positions: [Size]) -> Valuation {
   proved require every position in positions { position < @items.size }

@@ -1,45 +1,109 @@
-// Why withdrawing an item, or leaving several out, keeps the others as they were. Nothing here is
-// compiled.
+// Why leaving items out keeps the others as they were. Nothing here is compiled.
 
 import ./exchange_lemmas { an_item_has_one_holder }
 import ./rules { gives_each_once, times_given, value_of, worth_of }
 import ./valuation { Item }
 import ./withdrawal_rules {
-  after_withdrawal, has_the_other_items, is_rest_of, kept_positions, renumbered,
+  has_the_other_items, kept_positions, new_position, remaining_bundle, remaining_bundles,
+  remaining_items,
 }
 
-pub proof fn withdrawing_keeps_each_once(bundles: [List<Size>], withdrawn: Size, item_count: Size) {
-  require gives_each_once(bundles, item_count) and withdrawn < item_count
-  claim gives_each_once(after_withdrawal(bundles, withdrawn), item_count - 1)
+// `new_position` leads from an item's old position to its new one, and `kept_positions` leads back.
+proof fn new_positions_lead_back(item_count: Size, gone: [Int]) {
+  spec kept = kept_positions(item_count, gone)
+  claim every item in 0..item_count {
+    gone.has(item)
+      or (new_position(item, gone) < kept.size and kept[new_position(item, gone)] == item)
+  }
 
-  after = after_withdrawal(bundles, withdrawn)
-  prove every item in 0..item_count - 1 { times_given(after, item) == 1 } by {
-    renumbering_keeps_the_totals(bundles, withdrawn, item)
+  if item_count > 0 { new_positions_lead_back(item_count - 1, gone) }
+}
+
+pub proof fn leaving_out_keeps_each_once(bundles: [List<Size>], item_count: Size, gone: [Int]) {
+  require gives_each_once(bundles, item_count)
+
+  spec kept = kept_positions(item_count, gone)
+  spec after = remaining_bundles(bundles, gone)
+  claim gives_each_once(after, kept.size)
+
+  new_positions_lead_back(item_count, gone)
+  prove every at in 0..kept.size { times_given(after, at) == 1 } by {
+    leaving_out_keeps_the_totals(bundles, item_count, gone, at)
   }
 }
 
-// Where the item that's now at this position was before the withdrawal.
-spec fn former_position(item: Int, withdrawn: Size) -> Int {
-  if item < withdrawn { item } else { item + 1 }
-}
+proof fn leaving_out_keeps_the_totals(
+  bundles: [List<Size>],
+  item_count: Size,
+  gone: [Int],
+  at: Size,
+) {
+  spec kept = kept_positions(item_count, gone)
 
-proof fn renumbering_keeps_the_totals(bundles: [List<Size>], withdrawn: Size, item: Int) {
-  claim times_given(after_withdrawal(bundles, withdrawn), item)
-    == times_given(bundles, former_position(item, withdrawn))
+  require at < kept.size and every bundle in bundles {
+    every item in bundle { item < item_count }
+  }
+
+  claim times_given(remaining_bundles(bundles, gone), at) == times_given(bundles, kept[at])
 
   if bundles.last() is some(last) {
-    renumbering_keeps_the_totals(bundles[..bundles.size - 1], withdrawn, item)
-    renumbering_keeps_the_counts(last, withdrawn, item)
+    leaving_out_keeps_the_totals(bundles[..bundles.size - 1], item_count, gone, at)
+    leaving_out_keeps_the_counts(last, item_count, gone, at)
   }
 }
 
-proof fn renumbering_keeps_the_counts(bundle: [Size], withdrawn: Size, item: Int) {
-  claim renumbered(bundle, withdrawn).count(each => each == item)
-    == bundle.count(each => each == former_position(item, withdrawn))
+proof fn leaving_out_keeps_the_counts(bundle: [Size], item_count: Size, gone: [Int], at: Size) {
+  spec kept = kept_positions(item_count, gone)
 
-  if bundle.size > 0 {
-    renumbering_keeps_the_counts(bundle[..bundle.size - 1], withdrawn, item)
+  require at < kept.size and every item in bundle { item < item_count }
+
+  claim remaining_bundle(bundle, gone).count(each => each == at)
+    == bundle.count(each => each == kept[at])
+
+  if bundle.last() is some(last) {
+    leaving_out_keeps_the_counts(bundle[..bundle.size - 1], item_count, gone, at)
+    one_more_item(bundle, gone)
+    new_positions_lead_back(item_count, gone)
+    prove gone.has(last) or (new_position(last, gone) == at) == (last == kept[at])
   }
+}
+
+// The step that each induction over a bundle takes.
+pub proof fn one_more_item(bundle: [Size], gone: [Int]) {
+  require bundle.size > 0
+
+  spec last = bundle[bundle.size - 1]
+  claim remaining_bundle(bundle, gone)
+    == remaining_bundle(bundle[..bundle.size - 1], gone)
+      + if gone.has(last) { [] } else { [new_position(last, gone)] }
+}
+
+pub proof fn no_item_is_mistaken(items: [Item], bundles: [List<Size>], gone: [Int]) {
+  require gives_each_once(bundles, items.size)
+  claim every holder, rest in remaining_bundles(bundles, gone) {
+    has_the_other_items(items, bundles[holder], gone, remaining_items(items, gone), rest)
+  }
+
+  new_positions_lead_back(items.size, gone)
+}
+
+// Checks the definitions against what withdrawing promises: each later item's position goes down
+// by one, and no other changes.
+proof fn later_positions_go_down_by_one(end: Size, withdrawn: Size) {
+  spec kept = kept_positions(end, [withdrawn])
+  claim new_position(end, [withdrawn]) == if end > withdrawn { end - 1 } else { end }
+  claim every at, item in kept {
+    item == if at < withdrawn { at } else { at + 1 }
+  }
+
+  if end > 0 { later_positions_go_down_by_one(end - 1, withdrawn) }
+}
+
+pub proof fn one_item_leaves_the_list(items: [Item], withdrawn: Size) {
+  require withdrawn < items.size
+  claim remaining_items(items, [withdrawn]) == items.without(withdrawn)
+
+  later_positions_go_down_by_one(items.size, withdrawn)
 }
 
 proof fn only_the_withdrawn_value_is_lost(
@@ -49,12 +113,17 @@ proof fn only_the_withdrawn_value_is_lost(
   withdrawn: Size,
 ) {
   require withdrawn < items.size
-  claim worth_of(items.without(withdrawn), viewer, renumbered(bundle, withdrawn))
+  claim worth_of(items.without(withdrawn), viewer, remaining_bundle(bundle, [withdrawn]))
     == worth_of(items, viewer, bundle)
       - bundle.count(each => each == withdrawn) * value_of(items, viewer, withdrawn)
 
-  if bundle.size > 0 {
+  if bundle.last() is some(last) {
     only_the_withdrawn_value_is_lost(items, viewer, bundle[..bundle.size - 1], withdrawn)
+    one_more_item(bundle, [withdrawn])
+    later_positions_go_down_by_one(last, withdrawn)
+    prove last == withdrawn
+      or value_of(items.without(withdrawn), viewer, new_position(last, [withdrawn]))
+        == value_of(items, viewer, last)
   }
 }
 
@@ -68,78 +137,12 @@ pub proof fn only_the_holder_loses(
   require holder < bundles.size and bundles[holder].has(withdrawn)
   claim every viewer, bundle in bundles {
     worth_of(items, viewer, bundle)
-        - worth_of(items.without(withdrawn), viewer, renumbered(bundle, withdrawn))
+        - worth_of(items.without(withdrawn), viewer, remaining_bundle(bundle, [withdrawn]))
       == if viewer == holder { value_of(items, viewer, withdrawn) } else { 0 }
   } by {
     only_the_withdrawn_value_is_lost(items, viewer, bundle, withdrawn)
     if bundle.has(withdrawn) { an_item_has_one_holder(bundles, withdrawn, holder, viewer) }
     prove bundle.count(each => each == withdrawn) <= times_given(bundles, withdrawn)
     prove bundle.count(each => each == withdrawn) == Int(viewer == holder)
-  }
-}
-
-pub proof fn no_item_is_mistaken(items: [Item], bundles: [List<Size>], withdrawn: Size) {
-  require gives_each_once(bundles, items.size) and withdrawn < items.size
-  claim every bundle in bundles {
-    has_the_other_items(
-      items,
-      bundle,
-      withdrawn,
-      items.without(withdrawn),
-      renumbered(bundle, withdrawn),
-    )
-  }
-}
-
-pub proof fn leaving_out_keeps_each_once(
-  before: [List<Size>],
-  item_count: Size,
-  gone: [Int],
-  kept: [Size],
-  after: [List<Size>],
-) {
-  require gives_each_once(before, item_count) and kept == kept_positions(item_count, gone)
-  require after.size == before.size
-    and every holder, rest in after { is_rest_of(rest, before[holder], gone, kept) }
-  claim gives_each_once(after, kept.size)
-
-  prove every item in 0..kept.size { times_given(after, item) == 1 } by {
-    leaving_out_keeps_the_totals(before, gone, kept, after, item)
-  }
-}
-
-proof fn leaving_out_keeps_the_totals(
-  before: [List<Size>],
-  gone: [Int],
-  kept: [Size],
-  after: [List<Size>],
-  item: Size,
-) {
-  require item < kept.size and not gone.has(kept[item]) and kept.all_distinct(each => each)
-  require after.size == before.size
-    and every holder, rest in after { is_rest_of(rest, before[holder], gone, kept) }
-  claim times_given(after, item) == times_given(before, kept[item])
-
-  if after.size > 0 {
-    last = after.size - 1
-    leaving_out_keeps_the_totals(before[..last], gone, kept, after[..last], item)
-    leaving_out_keeps_the_counts(before[last], gone, kept, after[last], item)
-  }
-}
-
-proof fn leaving_out_keeps_the_counts(
-  bundle: [Size],
-  gone: [Int],
-  kept: [Size],
-  rest: [Size],
-  item: Size,
-) {
-  require item < kept.size and not gone.has(kept[item]) and kept.all_distinct(each => each)
-  require is_rest_of(rest, bundle, gone, kept)
-  claim rest.count(each => each == item) == bundle.count(each => each == kept[item])
-
-  if bundle.last() is some(last) {
-    earlier = if gone.has(last) { rest } else { rest[..rest.size - 1] }
-    leaving_out_keeps_the_counts(bundle[..bundle.size - 1], gone, kept, earlier, item)
   }
 }

@@ -1,30 +1,51 @@
-// What it means to withdraw an item, or to leave several out. Nothing here is compiled.
+// What remains of a division when the items at some positions are gone. Withdrawing is the case of
+// a single position. Like rules.stet, this is never compiled.
 
 import ./remains { InvalidPositions }
 import ./valuation { Item }
 
-// A bundle keeps its other items in order, and each later item's position goes down by one.
-pub spec fn renumbered(bundle: [Size], withdrawn: Size) -> List<Size> {
-  bundle
-    .filter(item => item != withdrawn)
-    .map(item => if item < withdrawn { item } else { Size(item - 1) })
+// The positions before `end` that aren't gone, in order.
+pub spec fn kept_positions(end: Size, gone: [Int]) -> List<Size> {
+  claim result.size <= end
+  claim every item in result { item < end and not gone.has(item) }
+  claim every item in 0..end { gone.has(item) or result.has(item) }
+  claim every later in 0..result.size {
+    every earlier in 0..later { result[earlier] < result[later] }
+  }
+
+  if end == 0 { return [] }
+  last = Size(end - 1)
+  kept_positions(last, gone) + if gone.has(last) { [] } else { [last] }
 }
 
-// The bundles straight after a withdrawal, before any trade.
-pub spec fn after_withdrawal(bundles: [List<Size>], withdrawn: Size) -> List<List<Size>> {
-  bundles.map(bundle => renumbered(bundle, withdrawn))
+// An item that's kept comes straight after the earlier ones that are kept.
+pub spec fn new_position(item: Size, gone: [Int]) -> Size { kept_positions(item, gone).size }
+
+// The list has just the items that aren't gone, with their names and values and in their order.
+pub spec fn remaining_items(items: [Item], gone: [Int]) -> List<Item> {
+  kept_positions(items.size, gone).map(item => items[item])
 }
 
-// Read in the new list, `after` has the very items that `before` had in the old one, with their
-// names and values and in their order, all but the withdrawn one.
+// So does each bundle, by their new positions.
+pub spec fn remaining_bundle(bundle: [Size], gone: [Int]) -> List<Size> {
+  bundle.filter(item => not gone.has(item)).map(item => new_position(item, gone))
+}
+
+// Nothing has been traded yet.
+pub spec fn remaining_bundles(bundles: [List<Size>], gone: [Int]) -> List<List<Size>> {
+  bundles.map(bundle => remaining_bundle(bundle, gone))
+}
+
+// No item is mistaken for its neighbor. Read in the new list, `after` has the very items that
+// `before` had in the old one, in their order, all but those that are gone.
 pub spec fn has_the_other_items(
   items: [Item],
   before: [Size],
-  withdrawn: Size,
+  gone: [Int],
   remaining: [Item],
   after: [Size],
 ) -> Bool {
-  others = before.filter(item => item != withdrawn)
+  others = before.filter(item => not gone.has(item))
   after.size == others.size and every at, item in after {
     item < remaining.size and others[at] < items.size and remaining[item] == items[others[at]]
   }
@@ -48,40 +69,4 @@ pub spec fn is_first_bad_position(
       :given_twice(named) => named == position and positions[..at].has(position)
     }
   }
-}
-
-// The old positions of the items that aren't gone, in order.
-pub spec fn kept_positions(item_count: Size, gone: [Int]) -> List<Size> {
-  claim every item in result { item < item_count and not gone.has(item) }
-  claim every item in 0..item_count { gone.has(item) or result.has(item) }
-  claim every later in 0..result.size {
-    every earlier in 0..later { result[earlier] < result[later] }
-  }
-
-  if item_count == 0 { return [] }
-  last = Size(item_count - 1)
-  kept_positions(last, gone) + if gone.has(last) { [] } else { [last] }
-}
-
-// Traced back to their old positions, `rest` has the bundle's items that aren't gone, in order.
-pub spec fn is_rest_of(rest: [Size], bundle: [Size], gone: [Int], kept: [Size]) -> Bool {
-  others = bundle.filter(item => not gone.has(item))
-  rest.size == others.size
-    and every at, item in rest { item < kept.size and kept[item] == others[at] }
-}
-
-// The list and each bundle have just the items that aren't gone, with their names and values and in
-// their order.
-pub spec fn is_what_remains(
-  items: [Item],
-  before: [List<Size>],
-  gone: [Int],
-  remaining: [Item],
-  after: [List<Size>],
-) -> Bool {
-  kept = kept_positions(items.size, gone)
-  remaining.size == kept.size
-    and (every at, item in remaining { item == items[kept[at]] })
-    and after.size == before.size
-    and every holder, rest in after { is_rest_of(rest, before[holder], gone, kept) }
 }
