@@ -6,15 +6,16 @@ import ./bundles { InvalidBundles, check_bundles, holder_of, is_fault_in_bundles
 import ./exchange_rules { are_all_blocked }
 import ./improving { Improvement, improve_shares }
 import ./lemmas
+import ./lines { can_name_takings }
 import ./remains { InvalidPositions, check_positions, leave_out }
 import ./report { Report, report_on, views_of }
 import ./rules {
   gives_each_once, has_envy_loop, is_by_envy_cycles, is_by_turns, is_fair, is_first_unfair_pair,
   is_handed_out, is_traded, nobody_loses, value_of, worth_of,
 }
-import ./shares { Shares, settled_shares_have_no_loop }
-import ./step_rules { after_steps, after_trades, are_true_steps, are_true_trades }
-import ./trades { Trades, make_trades }
+import ./shares { Shares, Taking, settled_shares_have_no_loop }
+import ./step_rules { after_steps, are_true_steps, as_steps }
+import ./trades { Trades }
 import ./turns { take_turns }
 import ./valuation { InvalidValues, Item, Valuation, is_fault_in_item, is_well_valued }
 import ./withdrawal_lemmas { one_item_leaves_the_list, only_the_holder_loses }
@@ -98,7 +99,7 @@ pub fn Division.by_turns(take valuation: Valuation) -> Division {
   // Nobody envies a later picker, so turns leave no loop to trade away.
   bundles = take_turns(valuation)
   proof lemmas.turns_leave_no_loop(valuation.items, bundles)
-  settle(valuation, bundles)
+  settle(valuation, bundles, lists_trades: false).0
 }
 
 // Carries on from a fair division that was made by hand or saved earlier, so that items can be
@@ -134,7 +135,7 @@ pub fn Division.from_bundles(take valuation: Valuation, take bundles: List<List<
 
   check_bundles(valuation, bundles)
   check_fair(valuation, bundles)
-  settle(valuation, bundles)
+  settle(valuation, bundles, lists_trades: false).0
 }
 
 fn check_fair(valuation: Valuation, bundles: [List<Size>]) fails Unfair {
@@ -152,24 +153,30 @@ fn check_fair(valuation: Valuation, bundles: [List<Size>]) fails Unfair {
   }
 }
 
-// Makes a Division of bundles that are already fair.
-fn settle(take valuation: Valuation, take bundles: List<List<Size>>) -> Division {
+// Makes a Division of bundles that are already fair, by trading away any loops. It also returns
+// those trades, if they're asked for.
+fn settle(
+  take valuation: Valuation,
+  take bundles: List<List<Size>>,
+  lists_trades: Bool,
+) -> (Division, List<List<Taking>>) {
+  spec items = old valuation.items
   proved require bundles.size == valuation.recipients.size
   proved require gives_each_once(bundles, valuation.items.size)
     and is_fair(valuation.items, bundles)
-  claim result.valuation == old valuation
-  claim is_traded(result.valuation.items, old bundles, result.shares.bundles)
-  claim nobody_loses(result.valuation.items, old bundles, result.shares.bundles)
+  claim result.0.valuation == old valuation
+  claim is_traded(items, old bundles, result.0.shares.bundles)
+  claim every takings in result.1 { can_name_takings(takings, old bundles.size) }
+  claim if lists_trades {
+    are_true_steps(items, old bundles, as_steps(result.1))
+      and result.0.shares.bundles == after_steps(old bundles, as_steps(result.1))
+  }
 
   var shares = Shares.new(valuation, bundles)
-  shares.trade_away_loops(proof_only(valuation.items))
-  proof lemmas.trades_keep_the_promises(
-    valuation.items,
-    old bundles,
-    shares.bundles,
-    valuation.items.size,
-  )
-  Division { valuation, shares }
+  loops = shares.trade_away_loops(valuation, lists_trades)
+  proof lemmas.trades_keep_the_promises(items, old bundles, shares.bundles, items.size)
+  proof settled_shares_have_no_loop(shares, items, items.size)
+  (Division { valuation, shares }, loops)
 }
 
 // Hands out one more item, whose position is after all the others. That may set off a trade of
@@ -240,8 +247,8 @@ pub fn Division.withdraw(edit self, position: Int) -> Withdrawal fails RefusedWi
   // new bundles, with the gains stated.
   claim if succeeds {
     result.trades.recipients == @valuation.recipients
-      and are_true_trades(@valuation.items, remaining, result.trades.loops)
-      and @shares.bundles == after_trades(remaining, result.trades.loops)
+      and are_true_steps(@valuation.items, remaining, as_steps(result.trades.loops))
+      and @shares.bundles == after_steps(remaining, as_steps(result.trades.loops))
   }
 
   // No other item is lost or mistaken for its neighbor, and no two that were together are parted.
@@ -275,11 +282,9 @@ pub fn Division.withdraw(edit self, position: Int) -> Withdrawal fails RefusedWi
   item = @valuation.items[position]
   holder = holder_of(@shares.bundles, position)
   proof only_the_holder_loses(items, before, position, holder)
-  var shares = Shares.new(valuation, bundles)
-  trades = make_trades(edit shares, valuation)
-  proof settled_shares_have_no_loop(shares, valuation.items, valuation.items.size)
-  self = Division { valuation, shares }
-  Withdrawal { item, holder, trades }
+  (settled, loops) = settle(valuation, bundles, lists_trades: true)
+  self = settled
+  Withdrawal { item, holder, trades: Trades.new(@valuation.recipients, loops) }
 }
 
 // Makes the first helpful exchange that isn't blocked, trades away any loops, and starts again,

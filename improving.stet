@@ -3,15 +3,14 @@
 must only panic explicitly
 
 import ./exchange_lemmas { an_exchange_keeps_each_once, the_gains_are_true }
-import ./exchange_rules { are_all_blocked, is_first_unblocked }
+import ./exchange_rules { after_exchange, are_all_blocked, is_first_unblocked }
 import ./lemmas
 import ./lines { Names, can_name_exchange, can_name_takings, exchange_line, text_of, trade_line }
-import ./loops { find_loop, is_loop }
 import ./market { Exchange, Market }
-import ./rules { gives_each_once, has_envy_loop, is_envy_loop, is_fair, nobody_loses }
+import ./rules { gives_each_once, is_fair, nobody_loses }
 import ./search { Search }
 import ./shares { Shares, Taking, gains_use_up_room, room_to_gain, settled_shares_have_no_loop }
-import ./step_rules { after_step, after_steps, after_trade, are_true_steps, is_next_step }
+import ./step_rules { after_steps, are_true_steps, as_steps }
 import ./valuation { Valuation }
 
 pub type Step =
@@ -45,7 +44,8 @@ Improvement is Shown {
 
 pub fn improve_shares(edit shares: Shares, valuation: Valuation) -> Improvement {
   spec items = valuation.items
-  proved require is_fairly_shared(shares, valuation)
+  proved require shares.bundles.size == valuation.recipients.size
+    and shares.is_settled(items, items.size)
   claim shares.is_settled(items, items.size)
     and nobody_loses(items, old shares.bundles, shares.bundles)
   claim are_all_blocked(items, shares.bundles)
@@ -56,83 +56,44 @@ pub fn improve_shares(edit shares: Shares, valuation: Valuation) -> Improvement 
   var search = Search.new(valuation)
   var steps = List<Step>()
   loop {
-    // The promises hold after every step, and not only at the end.
-    invariant is_fairly_shared(shares, valuation)
+    // The promises hold before every exchange, and not only at the end.
+    invariant shares.bundles.size == valuation.recipients.size
+      and shares.is_settled(items, items.size)
       and nobody_loses(items, old shares.bundles, shares.bundles)
 
+    invariant search.is_valid(items, valuation.recipients.size)
+    invariant are_true_steps(items, old shares.bundles, steps)
     invariant shares.bundles == after_steps(old shares.bundles, steps)
     invariant every each in steps { can_name_step(each, valuation) }
     decreases room_to_gain(shares.worths)
 
-    step = take_step(edit shares, valuation, edit search) else break
-    steps.push(step)
+    exchange = search.first_unblocked(Market.new(valuation, shares.bundles)) else break
+    proof settled_shares_have_no_loop(shares, items, items.size)
+    make_exchange(edit shares, valuation, exchange)
+    steps.push(:exchange(exchange))
+
+    spec exchanged = shares.bundles
+    loops = shares.trade_away_loops(valuation, lists_trades: true)
+    proof lemmas.trades_keep_the_promises(items, exchanged, shares.bundles, items.size)
+    proof lemmas.steps_follow_on(items, old shares.bundles, steps, as_steps(loops))
+    trades = loops.map(takings => Step.trade(takings))
+    prove trades == as_steps(loops)
+    steps.append(trades)
   }
 
   Improvement { valuation, steps }
 }
 
-// What holds from one step to the next. Envy may form a loop there.
-pub spec fn is_fairly_shared(shares: Shares, valuation: Valuation) -> Bool {
-  shares.bundles.size == valuation.recipients.size
-    and shares.is_priced(valuation.items)
-    and gives_each_once(shares.bundles, valuation.items.size)
-    and is_fair(valuation.items, shares.bundles)
-}
-
-spec fn is_step_between(before: Shares, step: Step, after: Shares, valuation: Valuation) -> Bool {
-  is_next_step(valuation.items, before.bundles, step)
-    and after.bundles == after_step(before.bundles, step)
-    and is_fairly_shared(after, valuation)
-    and nobody_loses(valuation.items, before.bundles, after.bundles)
-    and room_to_gain(after.worths) < room_to_gain(before.worths)
-}
-
-// Trades away one loop, or if there's none, makes the first helpful exchange that isn't blocked.
-fn take_step(edit shares: Shares, valuation: Valuation, edit search: Search) -> Step? {
+// Afterward the bundles are still fair, but envy may form a loop.
+fn make_exchange(edit shares: Shares, valuation: Valuation, exchange: Exchange) {
   spec items = valuation.items
-  proved require is_fairly_shared(shares, valuation)
-    and search.is_valid(items, valuation.recipients.size)
-  claim search.is_valid(items, valuation.recipients.size)
-  claim if result is some(step) {
-    is_step_between(old shares, step, shares, valuation)
-  } else {
-    shares == old shares
-      and shares.is_settled(items, items.size)
-      and are_all_blocked(items, shares.bundles)
-  }
-
-  if find_loop(shares.worths) is some(circle) {
-    return :trade(make_trade(edit shares, valuation, circle))
-  }
-
-  exchange = try search.first_unblocked(Market.new(valuation, shares.bundles))
-  make_exchange(edit shares, valuation, exchange)
-}
-
-pub fn make_trade(edit shares: Shares, valuation: Valuation, circle: [Size]) -> List<Taking> {
-  proved require is_fairly_shared(shares, valuation)
-  proved require is_loop(shares.worths, circle) and circle.all_distinct(member => member)
-  claim is_step_between(old shares, :trade(result), shares, valuation)
-
-  prove is_envy_loop(valuation.items, shares.bundles, circle)
-  takings = shares.takings(valuation, circle)
-  shares.trade(circle, proof_only(valuation.items))
-  prove shares.bundles == after_trade(old shares.bundles, takings)
-  proof lemmas.trades_keep_the_promises(
-    valuation.items,
-    old shares.bundles,
-    shares.bundles,
-    valuation.items.size,
-  )
-  proof gains_use_up_room(old shares.worths, shares.worths, circle[0])
-  takings
-}
-
-fn make_exchange(edit shares: Shares, valuation: Valuation, exchange: Exchange) -> Step {
-  spec items = valuation.items
-  proved require is_fairly_shared(shares, valuation) and not has_envy_loop(items, shares.bundles)
+  proved require shares.bundles.size == valuation.recipients.size
+    and shares.is_settled(items, items.size)
   proved require is_first_unblocked(items, shares.bundles, exchange)
-  claim is_step_between(old shares, result, shares, valuation)
+  claim shares.bundles == after_exchange(old shares.bundles, exchange) and shares.is_priced(items)
+  claim gives_each_once(shares.bundles, items.size) and is_fair(items, shares.bundles)
+  claim nobody_loses(items, old shares.bundles, shares.bundles)
+  claim room_to_gain(shares.worths) < room_to_gain(old shares.worths)
 
   shares.exchange(valuation, exchange)
   proof an_exchange_keeps_each_once(old shares.bundles, exchange, items.size)
@@ -144,5 +105,4 @@ fn make_exchange(edit shares: Shares, valuation: Valuation, exchange: Exchange) 
 
   spec winner = if exchange.giver_gain > 0 { exchange.giver } else { exchange.receiver }
   proof gains_use_up_room(old shares.worths, shares.worths, winner)
-  :exchange(exchange)
 }

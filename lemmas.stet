@@ -1,9 +1,11 @@
 // Why each step of a division keeps the promises in rules.stet. Nothing here is compiled.
 
+import ./improving { Step }
 import ./rules {
   best_value, envies_beyond_one_item, gives_each_once, has_envy_loop, is_by_turns, is_envy_loop,
-  is_fair, nobody_loses, times_given, value_of, worth_of,
+  is_fair, is_traded, nobody_loses, times_given, value_of, worth_of,
 }
+import ./step_rules { after_steps, are_true_steps }
 import ./valuation { Item, is_well_valued }
 
 // Checks the definition of fairness against another, which never works out a best item.
@@ -51,9 +53,10 @@ pub proof fn trades_keep_the_promises(
   after: [List<Size>],
   given: Int,
 ) {
-  require is_permutation(after, before) and nobody_loses(items, before, after)
+  require is_traded(items, before, after)
   require gives_each_once(before, given) and is_fair(items, before)
   claim gives_each_once(after, given) and is_fair(items, after)
+  claim nobody_loses(items, before, after)
 }
 
 pub proof fn a_new_item_changes_no_bundle(items: [Item], new_item: Item, bundles: [List<Size>]) {
@@ -93,4 +96,20 @@ proof fn better_picks_are_worth_more(items: [Item], viewer: Int, own: [Size], ot
   }
 
   claim worth_of(items, viewer, others) <= worth_of(items, viewer, own)
+}
+
+// Two runs of true steps make one, if the second starts where the first ended.
+pub proof fn steps_follow_on(items: [Item], bundles: [List<Size>], first: [Step], second: [Step]) {
+  spec halfway = after_steps(bundles, first)
+
+  require are_true_steps(items, bundles, first) and are_true_steps(items, halfway, second)
+
+  claim are_true_steps(items, bundles, first + second)
+  claim after_steps(bundles, first + second) == after_steps(halfway, second)
+
+  if second.size > 0 {
+    earlier = second[..second.size - 1]
+    steps_follow_on(items, bundles, first, earlier)
+    prove (first + second)[..first.size + second.size - 1] == first + earlier
+  }
 }

@@ -5,13 +5,17 @@ must only panic explicitly
 import ./bundles { bundle_worth }
 import ./exchange_rules { after_exchange, is_possible, replaced }
 import ./lemmas
+import ./lines { can_name_takings }
 import ./loops { find_loop, is_envied, is_loop, is_square, is_unenvied, is_untangled }
 import ./market { Exchange }
 import ./rules {
-  gives_each_once, has_envy_loop, is_fair, is_handed_out, is_next_receiver, is_traded,
+  gives_each_once, has_envy_loop, is_envy_loop, is_fair, is_handed_out, is_next_receiver, is_traded,
   keeps_or_gains, nobody_loses, value_of, worth_of,
 }
-import ./step_rules { are_true_takings, is_true_taking, taken_from }
+import ./step_rules {
+  after_steps, after_trade, are_true_steps, are_true_takings, as_steps, is_true_taking,
+  is_true_trade, taken_from,
+}
 import ./valuation { Item, Valuation }
 
 // `worths[holder][viewer]` is what `bundles[holder]` is worth to the recipient `viewer`. It's kept
@@ -80,7 +84,7 @@ pub fn Shares.hand_out(edit self, valuation: Valuation, item: Size) {
   @give(valuation, receiver, item)
 
   spec before = @bundles
-  @trade_away_loops(proof_only(valuation.items))
+  _ = @trade_away_loops(valuation, lists_trades: false)
 
   // The bundles were fair before the trades, which only move them to those who like them better.
   proof lemmas.trades_keep_the_promises(valuation.items, before, @bundles, item + 1)
@@ -158,25 +162,59 @@ fn Shares.replace_item(edit self, valuation: Valuation, holder: Size, lost: Size
   @worths[holder] = worths_to_everyone(valuation, @bundles[holder])
 }
 
-// Trades whole bundles around each loop of envy, until there's none.
-pub fn Shares.trade_away_loops(edit self, items: ProofOnly<List<Item>>) {
+// Trades whole bundles around each loop of envy, until there's none. Every call that trades does it
+// here. Listing the trades takes time and memory, so the result is empty unless it's asked for.
+pub fn Shares.trade_away_loops(
+  edit self,
+  valuation: Valuation,
+  lists_trades: Bool,
+) -> List<List<Taking>> {
+  spec items = valuation.items
   proved require @is_priced(items)
   claim @is_priced(items) and is_untangled(@worths)
-  claim is_traded(items, old @bundles, @bundles) and nobody_loses(items, old @bundles, @bundles)
+  claim is_traded(items, old @bundles, @bundles)
+  claim room_to_gain(@worths) <= room_to_gain(old @worths)
+  claim every takings in result { can_name_takings(takings, @bundles.size) }
+  claim if lists_trades {
+    are_true_steps(items, old @bundles, as_steps(result))
+      and @bundles == after_steps(old @bundles, as_steps(result))
+  }
+
   claim terminates
 
+  var loops = List<List<Taking>>()
   while find_loop(@worths) is some(circle) {
     invariant has_envy_loop(items, old @bundles) or self == old self
+    invariant is_permutation(@bundles, old @bundles)
+      and keeps_or_gains(items, old @bundles, @bundles)
+    invariant room_to_gain(@worths) <= room_to_gain(old @worths)
+    invariant every takings in loops { can_name_takings(takings, @bundles.size) }
+    invariant if lists_trades {
+      are_true_steps(items, old @bundles, as_steps(loops))
+        and @bundles == after_steps(old @bundles, as_steps(loops))
+    }
+
     decreases room_to_gain(@worths)
 
     spec before = self
-    @trade(circle, items)
+    spec earlier = loops
+    prove is_envy_loop(items, @bundles, circle)
+    if lists_trades { loops.push(@takings(valuation, circle)) }
+    @trade(circle, proof_only(items))
+    prove if lists_trades {
+      @bundles == after_trade(before.bundles, loops[loops.size - 1])
+    }
+
+    prove if lists_trades { is_true_trade(items, before.bundles, loops[loops.size - 1]) }
+    prove if lists_trades { as_steps(loops)[..loops.size - 1] == as_steps(earlier) }
     proof gains_use_up_room(before.worths, @worths, circle[0])
   }
+
+  loops
 }
 
 // Says who would take whose bundle in a trade around the circle, in the order of the recipients.
-pub fn Shares.takings(self, valuation: Valuation, circle: [Size]) -> List<Taking> {
+fn Shares.takings(self, valuation: Valuation, circle: [Size]) -> List<Taking> {
   spec items = valuation.items
   proved require @is_priced(items) and is_loop(@worths, circle)
   claim are_true_takings(items, @bundles, result)
@@ -208,7 +246,7 @@ pub fn Shares.takings(self, valuation: Valuation, circle: [Size]) -> List<Taking
 }
 
 // Gives everyone in the circle the bundle that they envy.
-pub fn Shares.trade(edit self, circle: [Size], items: ProofOnly<List<Item>>) {
+fn Shares.trade(edit self, circle: [Size], items: ProofOnly<List<Item>>) {
   proved require @is_priced(items)
   proved require is_loop(@worths, circle) and circle.all_distinct(member => member)
   claim @is_priced(items) and is_permutation(@bundles, old @bundles)
@@ -240,7 +278,7 @@ fn pass_along<T>(edit rows: List<List<T>>, circle: [Size]) {
 }
 
 // Whose bundle a recipient holds after a trade around the circle.
-pub spec fn source_of(circle: [Size], member: Int) -> Int {
+spec fn source_of(circle: [Size], member: Int) -> Int {
   at = circle.find_where(each => each == member) else return member
   circle[if at == 0 { circle.size - 1 } else { at - 1 }]
 }

@@ -3,7 +3,7 @@ import ./helpers { valuation_of }
 fn after_trades(rows: [List<Int>], take bundles: List<List<Size>>) -> List<List<Size>> {
   valuation = valuation_of(rows)
   var shares = Shares.new(valuation, bundles)
-  shares.trade_away_loops(proof_only(valuation.items))
+  _ = shares.trade_away_loops(valuation, lists_trades: each(false, true))
   expect shares == Shares.new(valuation, shares.bundles)
   shares.bundles
 }

@@ -39,16 +39,9 @@ pub spec fn is_true_trade(items: [Item], bundles: [List<Size>], takings: [Taking
     and is_traded(items, bundles, after_trade(bundles, takings))
 }
 
-pub spec fn after_trades(bundles: [List<Size>], loops: [List<Taking>]) -> List<List<Size>> {
-  last = loops.last() else return bundles
-  after_trade(after_trades(bundles, loops[..loops.size - 1]), last)
-}
-
-pub spec fn are_true_trades(items: [Item], bundles: [List<Size>], loops: [List<Taking>]) -> Bool {
-  last = loops.last() else return true
-  earlier = loops[..loops.size - 1]
-  are_true_trades(items, bundles, earlier)
-    and is_true_trade(items, after_trades(bundles, earlier), last)
+// A list of loops is judged as the steps that trade them.
+pub spec fn as_steps(loops: [List<Taking>]) -> List<Step> {
+  loops.map(takings => Step.trade(takings))
 }
 
 pub spec fn after_step(bundles: [List<Size>], step: Step) -> List<List<Size>> {
