@@ -280,7 +280,7 @@ With 10,000 items a list can have over ten million lines, and printing it takes 
 
 ## What's proved
 For all inputs, against the definitions in rules.stet, wording.stet, exchange_rules.stet,
-step_rules.stet, withdrawal_rules.stet and numbering.stet:
+step_rules.stet, withdrawal_rules.stet and names.stet:
 - **The promises.** In every `Division`, however it was made or changed, each item goes to exactly
   one recipient, nobody prefers another's bundle once its best item is set aside, and envy forms no
   loop.

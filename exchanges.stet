@@ -3,8 +3,9 @@
 must only panic explicitly
 
 import ./exchange_rules { is_helpful, is_in_order, is_rightly_marked }
-import ./lines { Names, can_name_block, can_name_exchange, offer_line, text_of }
+import ./lines { can_name_block, can_name_exchange, list_text, offer_line }
 import ./market { Block, Exchange, Market }
+import ./names { Names }
 import ./rules { gives_each_once }
 import ./valuation { Valuation }
 
@@ -36,7 +37,7 @@ Exchanges is Shown {
     claim never panics
 
     names = Names.new(@valuation)
-    text_of(@offers.map(offer => offer_line(names, offer.exchange, offer.block)))
+    list_text(@offers.map(offer => offer_line(names, offer.exchange, offer.block)))
   }
 }
 

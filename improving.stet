@@ -5,8 +5,9 @@ must only panic explicitly
 import ./exchange_lemmas { an_exchange_keeps_each_once, the_gains_are_true }
 import ./exchange_rules { after_exchange, are_all_blocked, is_first_unblocked }
 import ./lemmas
-import ./lines { Names, can_name_exchange, can_name_takings, exchange_line, text_of, trade_line }
+import ./lines { can_name_exchange, can_name_takings, exchange_line, list_text, trade_line }
 import ./market { Exchange, Market }
+import ./names { Names }
 import ./rules { gives_each_once, is_fair, nobody_loses }
 import ./search { Search }
 import ./shares { Shares, Taking, gains_use_up_room, room_to_gain, settled_shares_have_no_loop }
@@ -35,7 +36,7 @@ Improvement is Shown {
     claim never panics
 
     names = Names.new(@valuation)
-    text_of(@steps.map(step => match step {
+    list_text(@steps.map(step => match step {
       :exchange(exchange) => exchange_line(names, exchange)
       :trade(takings) => trade_line(names.recipients, takings)
     }))

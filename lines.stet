@@ -5,28 +5,8 @@ must only panic explicitly
 import unicode
 
 import ./market { Block, Exchange }
-import ./numbering { label, must_number_recipients, numbering_of }
+import ./names { Names }
 import ./shares { Taking }
-import ./valuation { Valuation }
-
-// What each recipient and item is called, which is the same as in a printed report.
-pub data Names { recipients: List<Text>, items: List<Text> }
-
-pub fn Names.new(valuation: Valuation) -> Names {
-  numbering = numbering_of(valuation)
-  Names {
-    recipients: recipient_labels(valuation.recipients),
-    items: List.filled_by(
-      valuation.items.size,
-      at => label(valuation.items[at].name, at, numbering.items),
-    ),
-  }
-}
-
-pub fn recipient_labels(names: [Text]) -> List<Text> {
-  is_numbered = must_number_recipients(names)
-  List.filled_by(names.size, at => label(names[at], at, is_numbered))
-}
 
 // These say that each position has a name.
 pub spec fn can_name_exchange(exchange: Exchange, recipient_count: Int, item_count: Int) -> Bool {
@@ -75,9 +55,11 @@ fn taking_clause(recipients: [Text], taking: Taking) -> Text {
   "{recipients[taking.taker]} takes {recipients[taking.from]}'s (+{taking.gain})"
 }
 
-pub fn text_of(lines: [Text]) -> Text {
-  if lines.is_empty() { return "No exchanges.\n" }
-
-  // A table replaces control characters, so a name with a line break can't forge a line.
-  unicode.format_table(lines.map(line => [line]), [])
+// The text of a list of exchanges, steps or trades.
+pub fn list_text(lines: [Text]) -> Text {
+  if lines.is_empty() { "No exchanges.\n" } else { join_lines(lines) }
 }
+
+// Ends each line with a line break. They go through a table of one column because that replaces
+// control characters, so a name with a line break can't forge a line.
+pub fn join_lines(lines: [Text]) -> Text { unicode.format_table(lines.map(line => [line]), []) }

@@ -6,12 +6,12 @@ import unicode
 
 import ./bundles { InvalidBundles, bundle_worth, check_bundles, is_fault_in_bundles }
 import ./exchanges { Exchanges, exchanges_in }
-import ./numbering { Numbering, label, numbering_of }
+import ./lines { join_lines }
+import ./names { Names }
 import ./rules { best_item, best_value, gives_each_once, is_fair, worth_of }
 import ./valuation { Item, Valuation }
 import ./wording {
-  envy_lines_of, is_true_list, is_true_table, item_name, recipient_name, sentence_of,
-  sentences_about, sentences_before,
+  envy_lines_of, is_true_list, is_true_table, sentence_of, sentences_about, sentences_before,
 }
 
 // The item in a case is the one that the viewer values most in the envied bundle, or the first of
@@ -128,62 +128,63 @@ Report is Shown {
     claim terminates
     claim never panics
 
-    numbering = numbering_of(@valuation)
+    names = Names.new(@valuation)
     alignments = [unicode.Align.left] + List.filled(@views.size, unicode.Align.right)
     [
-      unicode.format_table(@bundle_rows(numbering), []),
-      unicode.format_table(@worth_rows(numbering), alignments),
-      // A table replaces control characters, so a name with a line break can't forge a line.
-      unicode.format_table(@envy_lines(numbering).map(line => [line]), []),
+      unicode.format_table(@bundle_rows(names), []),
+      unicode.format_table(@worth_rows(names), alignments),
+      join_lines(@envy_lines(names)),
     ].join("\n")
   }
 }
 
-fn Report.bundle_rows(self, numbering: Numbering) -> List<List<Text>> {
-  claim is_true_list(result, @valuation, numbering, @bundles)
+fn Report.bundle_rows(self, names: Names) -> List<List<Text>> {
+  proved require names.are_enough_for(@valuation)
+  claim is_true_list(result, names, @bundles)
 
   var rows = List<List<Text>>()
   for holder, bundle in @bundles {
-    names = bundle.map(item => @item_label(numbering, item))
-    contents: Text = if bundle.is_empty() { "nothing" } else { names.join(", ") }
-    rows.push(["{@recipient_label(numbering, holder)} gets", contents])
+    listed = bundle.map(item => names.items[item][..])
+    contents: Text = if bundle.is_empty() { "nothing" } else { listed.join(", ") }
+    rows.push(["{names.recipients[holder]} gets", contents])
   }
 
   rows
 }
 
-fn Report.worth_rows(self, numbering: Numbering) -> List<List<Text>> {
-  claim is_true_table(result, @valuation, numbering, @bundles)
+fn Report.worth_rows(self, names: Names) -> List<List<Text>> {
+  proved require names.are_enough_for(@valuation)
+  claim is_true_table(result, @valuation.items, names, @bundles)
 
-  names = List.filled_by(@views.size, recipient => @recipient_label(numbering, recipient))
-  var rows: List<List<Text>> = [["Bundle of"] + names]
+  var rows: List<List<Text>> = [["Bundle of"] + names.recipients]
   for viewer, row in @views {
-    rows.push(["Worth to {names[viewer]}"] + row.map(view => "{view.worth}"))
+    rows.push(["Worth to {names.recipients[viewer]}"] + row.map(view => "{view.worth}"))
   }
 
   rows
 }
 
-fn Report.envy_lines(self, numbering: Numbering) -> List<Text> {
-  claim result == envy_lines_of(@valuation, numbering, @bundles)
+fn Report.envy_lines(self, names: Names) -> List<Text> {
+  proved require names.are_enough_for(@valuation)
+  claim result == envy_lines_of(@valuation.items, names, @bundles)
 
   var sentences = List<Text>()
   for viewer in 0..@views.size {
-    invariant sentences == sentences_before(@valuation, numbering, @bundles, viewer)
+    invariant sentences == sentences_before(@valuation.items, names, @bundles, viewer)
     invariant sentences.is_empty() == every row in @views[..viewer] {
       every view in row { view.envy is :no_envy }
     }
 
     for holder in 0..@views.size {
       invariant sentences
-        == sentences_before(@valuation, numbering, @bundles, viewer)
-          + sentences_about(@valuation, numbering, @bundles, viewer, holder)
+        == sentences_before(@valuation.items, names, @bundles, viewer)
+          + sentences_about(@valuation.items, names, @bundles, viewer, holder)
       invariant sentences.is_empty()
         == ((every row in @views[..viewer] {
           every view in row { view.envy is :no_envy }
         }) and every view in @views[viewer][..holder] { view.envy is :no_envy })
 
-      if @envy_sentence(numbering, viewer, holder) is some(sentence) { sentences.push(sentence) }
+      if @envy_sentence(names, viewer, holder) is some(sentence) { sentences.push(sentence) }
     }
   }
 
@@ -199,9 +200,10 @@ fn Report.envy_lines(self, numbering: Numbering) -> List<Text> {
   sentences
 }
 
-fn Report.envy_sentence(self, numbering: Numbering, viewer: Size, holder: Size) -> Text? {
+fn Report.envy_sentence(self, names: Names, viewer: Size, holder: Size) -> Text? {
+  proved require names.are_enough_for(@valuation)
   proved require viewer < @views.size and holder < @views.size
-  claim result == sentence_of(@valuation, numbering, @bundles, viewer, holder)
+  claim result == sentence_of(@valuation.items, names, @bundles, viewer, holder)
   claim (result is none) == (@views[viewer][holder].envy is :no_envy)
 
   view = @views[viewer][holder]
@@ -212,26 +214,12 @@ fn Report.envy_sentence(self, numbering: Numbering, viewer: Size, holder: Size) 
   }
 
   own = @views[viewer][viewer].worth
-  envier = @recipient_label(numbering, viewer)
-  envied = @recipient_label(numbering, holder)
+  envier = names.recipients[viewer]
+  envied = names.recipients[holder]
 
   // An envied bundle is worth more than nothing, so taking a value from it can't overflow.
   prove view.worth > own >= 0
   rest = view.worth - @valuation.items[item].values[viewer]
   "{envier} envies {envied} ({view.worth} to {own}). "
-    + "Setting aside {@item_label(numbering, item)} {effect} ({rest} to {own})."
-}
-
-fn Report.recipient_label(self, numbering: Numbering, recipient: Size) -> Text {
-  proved require recipient < @valuation.recipients.size
-  claim result == recipient_name(@valuation, numbering, recipient)
-
-  label(@valuation.recipients[recipient], recipient, numbering.recipients)
-}
-
-fn Report.item_label(self, numbering: Numbering, item: Size) -> Text {
-  proved require item < @valuation.items.size
-  claim result == item_name(@valuation, numbering, item)
-
-  label(@valuation.items[item].name, item, numbering.items)
+    + "Setting aside {names.items[item]} {effect} ({rest} to {own})."
 }

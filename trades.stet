@@ -2,7 +2,8 @@
 
 must only panic explicitly
 
-import ./lines { can_name_takings, recipient_labels, text_of, trade_line }
+import ./lines { can_name_takings, list_text, trade_line }
+import ./names { recipient_names }
 import ./shares { Taking }
 
 // The loops are in the order they were traded, and each has its takers in the order that the
@@ -24,7 +25,7 @@ Trades is Shown {
     claim terminates
     claim never panics
 
-    labels = recipient_labels(@recipients)
-    text_of(@loops.map(takings => trade_line(labels, takings)))
+    names = recipient_names(@recipients)
+    list_text(@loops.map(takings => trade_line(names, takings)))
   }
 }

@@ -1,8 +1,12 @@
 import ./valuation { Item }
 
-fn numbering_for(take recipients: List<Text>, items: [Text]) -> Numbering {
+// Whether the recipients are numbered, and whether the items are.
+data Numbering { recipients: Bool, items: Bool }
+
+fn numbering_for(recipients: [Text], items: [Text]) -> Numbering {
   values = List.filled(recipients.size, 1)
-  numbering_of(Valuation.new(recipients, items.map(name => Item { name, values })))
+  names = Names.new(Valuation.new(recipients, items.map(name => Item { name, values })))
+  Numbering { recipients: names.recipients != recipients, items: names.items != items }
 }
 
 test "names that are clear aren't numbered" {
