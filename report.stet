@@ -2,17 +2,11 @@
 
 must only panic explicitly
 
-import unicode
-
 import ./bundles { InvalidBundles, bundle_worth, check_bundles, is_fault_in_bundles }
 import ./exchanges { Exchanges, exchanges_in }
-import ./lines { join_lines }
-import ./names { Names }
+import ./report_text { report_text }
 import ./rules { best_item, best_value, gives_each_once, is_fair, worth_of }
 import ./valuation { Item, Valuation }
-import ./wording {
-  envy_lines_of, is_true_list, is_true_table, sentence_of, sentences_about, sentences_before,
-}
 
 // The item in a case is the one that the viewer values most in the envied bundle, or the first of
 // them if there's a tie.
@@ -122,104 +116,11 @@ pub fn Report.exchanges(self) -> Exchanges {
   exchanges_in(@valuation, @bundles)
 }
 
-// Lists the bundles, then the table of worths, then each envy with the item that it comes down to.
 Report is Shown {
   fn text(self) -> Text {
     claim terminates
     claim never panics
 
-    names = Names.new(@valuation)
-    alignments = [unicode.Align.left] + List.filled(@views.size, unicode.Align.right)
-    [
-      unicode.format_table(@bundle_rows(names), []),
-      unicode.format_table(@worth_rows(names), alignments),
-      join_lines(@envy_lines(names)),
-    ].join("\n")
+    report_text(self)
   }
-}
-
-fn Report.bundle_rows(self, names: Names) -> List<List<Text>> {
-  proved require names.are_enough_for(@valuation)
-  claim is_true_list(result, names, @bundles)
-
-  var rows = List<List<Text>>()
-  for holder, bundle in @bundles {
-    listed = bundle.map(item => names.items[item][..])
-    contents: Text = if bundle.is_empty() { "nothing" } else { listed.join(", ") }
-    rows.push(["{names.recipients[holder]} gets", contents])
-  }
-
-  rows
-}
-
-fn Report.worth_rows(self, names: Names) -> List<List<Text>> {
-  proved require names.are_enough_for(@valuation)
-  claim is_true_table(result, @valuation.items, names, @bundles)
-
-  var rows: List<List<Text>> = [["Bundle of"] + names.recipients]
-  for viewer, row in @views {
-    rows.push(["Worth to {names.recipients[viewer]}"] + row.map(view => "{view.worth}"))
-  }
-
-  rows
-}
-
-fn Report.envy_lines(self, names: Names) -> List<Text> {
-  proved require names.are_enough_for(@valuation)
-  claim result == envy_lines_of(@valuation.items, names, @bundles)
-
-  var sentences = List<Text>()
-  for viewer in 0..@views.size {
-    invariant sentences == sentences_before(@valuation.items, names, @bundles, viewer)
-    invariant sentences.is_empty() == every row in @views[..viewer] {
-      every view in row { view.envy is :no_envy }
-    }
-
-    for holder in 0..@views.size {
-      invariant sentences
-        == sentences_before(@valuation.items, names, @bundles, viewer)
-          + sentences_about(@valuation.items, names, @bundles, viewer, holder)
-      invariant sentences.is_empty()
-        == ((every row in @views[..viewer] {
-          every view in row { view.envy is :no_envy }
-        }) and every view in @views[viewer][..holder] { view.envy is :no_envy })
-
-      if @envy_sentence(names, viewer, holder) is some(sentence) { sentences.push(sentence) }
-    }
-  }
-
-  verdict: Text = if sentences.is_empty() {
-    "Fair: nobody envies anyone."
-  } else if @is_fair() {
-    "Fair: any envy comes down to one item."
-  } else {
-    "Not fair: some envy goes beyond one item."
-  }
-
-  sentences.push(verdict)
-  sentences
-}
-
-fn Report.envy_sentence(self, names: Names, viewer: Size, holder: Size) -> Text? {
-  proved require names.are_enough_for(@valuation)
-  proved require viewer < @views.size and holder < @views.size
-  claim result == sentence_of(@valuation.items, names, @bundles, viewer, holder)
-  claim (result is none) == (@views[viewer][holder].envy is :no_envy)
-
-  view = @views[viewer][holder]
-  (item, effect) = match view.envy {
-    :no_envy => return none
-    :up_to(item) => (item, "ends that")
-    :beyond(item) => (item, "doesn't end that")
-  }
-
-  own = @views[viewer][viewer].worth
-  envier = names.recipients[viewer]
-  envied = names.recipients[holder]
-
-  // An envied bundle is worth more than nothing, so taking a value from it can't overflow.
-  prove view.worth > own >= 0
-  rest = view.worth - @valuation.items[item].values[viewer]
-  "{envier} envies {envied} ({view.worth} to {own}). "
-    + "Setting aside {names.items[item]} {effect} ({rest} to {own})."
 }
