@@ -2,8 +2,29 @@
 
 import ./exchange_rules { after_exchange, is_helpful, is_possible, replaced, value_or_zero }
 import ./market { Exchange }
-import ./rules { best_value, gives_each_once, times_given, value_of, worth_of }
-import ./valuation { Item }
+import ./rules {
+  best_value, envies_beyond_one_item, gives_each_once, times_given, value_of, worth_of,
+}
+import ./valuation { Item, is_well_valued }
+
+// How far the viewer prefers the holder's bundle to their own, once its best item is set aside.
+pub spec fn excess_of(items: [Item], bundles: [List<Size>], viewer: Int, holder: Int) -> Int {
+  if not (0 <= viewer < bundles.size and 0 <= holder < bundles.size) { return 0 }
+  worth_of(items, viewer, bundles[holder])
+    - best_value(items, viewer, bundles[holder])
+    - worth_of(items, viewer, bundles[viewer])
+}
+
+// A market works with excesses, and the rules speak of envy beyond one item.
+pub proof fn excess_means_envy_beyond_one_item(items: [Item], bundles: [List<Size>]) {
+  require every item in items { is_well_valued(item, bundles.size) }
+  claim every viewer in 0..bundles.size {
+    every holder in 0..bundles.size {
+      (excess_of(items, bundles, viewer, holder) > 0)
+        == envies_beyond_one_item(items, bundles, viewer, holder)
+    }
+  }
+}
 
 // The value of a bundle's second best item, or 0 if it has none.
 pub spec fn second_value(items: [Item], viewer: Int, bundle: [Size]) -> Int {

@@ -1,7 +1,7 @@
 // What an exchange is, and when it's helpful or blocked. Like rules.stet, this is never compiled.
 
 import ./market { Block, Exchange }
-import ./rules { best_value, is_fair, value_of, worth_of }
+import ./rules { is_fair, is_first_unfair_pair, value_of }
 import ./valuation { Item }
 
 pub spec fn value_or_zero(items: [Item], viewer: Int, item: Size?) -> Int {
@@ -58,16 +58,8 @@ pub spec fn is_blocked(items: [Item], bundles: [List<Size>], exchange: Exchange)
   not is_fair(items, after_exchange(bundles, exchange))
 }
 
-// How far the viewer prefers the holder's bundle to their own, once its best item is set aside.
-pub spec fn excess_of(items: [Item], bundles: [List<Size>], viewer: Int, holder: Int) -> Int {
-  if not (0 <= viewer < bundles.size and 0 <= holder < bundles.size) { return 0 }
-  worth_of(items, viewer, bundles[holder])
-    - best_value(items, viewer, bundles[holder])
-    - worth_of(items, viewer, bundles[viewer])
-}
-
-// There's a block exactly if the exchange is blocked. It names the first recipient who would envy
-// by more than one item, and the first whom they'd envy that much.
+// There's a block exactly if the exchange is blocked. It names the same pair that a refusal of the
+// exchanged bundles would.
 pub spec fn is_rightly_marked(
   items: [Item],
   bundles: [List<Size>],
@@ -77,11 +69,7 @@ pub spec fn is_rightly_marked(
   after = after_exchange(bundles, exchange)
   (block is not none) == is_blocked(items, bundles, exchange)
     and if block is some(first) {
-      excess_of(items, after, first.viewer, first.holder) > 0
-        and (every holder in 0..first.holder { excess_of(items, after, first.viewer, holder) <= 0 })
-        and every viewer in 0..first.viewer {
-          every holder in 0..after.size { excess_of(items, after, viewer, holder) <= 0 }
-        }
+      is_first_unfair_pair(items, after, first.viewer, first.holder)
     }
 }
 

@@ -4,10 +4,11 @@ must only panic explicitly
 
 import ./bundles { bundle_worth }
 import ./exchange_lemmas {
-  an_item_has_one_holder, replacing_an_item, second_value, the_gains_are_true,
+  an_item_has_one_holder, excess_means_envy_beyond_one_item, excess_of, replacing_an_item,
+  second_value, the_gains_are_true,
 }
 import ./exchange_rules {
-  after_exchange, excess_of, is_helpful, is_in_order, is_rightly_marked, value_or_zero,
+  after_exchange, is_helpful, is_in_order, is_rightly_marked, value_or_zero,
 }
 import ./lemmas
 import ./rules { best_value, gives_each_once, worth_of }
@@ -24,8 +25,8 @@ pub data Exchange {
   receiver_gain: Int,
 }
 
-// Straight after an exchange, `viewer` would envy `holder` by more than one item. If there are
-// several such pairs, it's the one with the first viewer, and then the first holder.
+// Straight after an exchange, `viewer` would envy `holder` by more than one item. The pair is
+// chosen as in Unfair.
 pub data Block { viewer: Size, holder: Size }
 
 // How far a recipient prefers a bundle to their own: as it is, without its best item, and without
@@ -271,8 +272,13 @@ pub fn Market.gifts(self, item: Size) -> List<Exchange> {
 // Returns what blocks a helpful exchange, if anything does.
 pub fn Market.block(self, exchange: Exchange) -> Block? {
   proved require @offers(exchange)
+  spec after = after_exchange(@bundles, exchange)
   claim is_rightly_marked(@valuation.items, @bundles, exchange, result)
+  claim if result is some(pair) {
+    excess_of(@valuation.items, after, pair.viewer, pair.holder) > 0
+  }
 
+  proof excess_means_envy_beyond_one_item(@valuation.items, after)
   for viewer in 0..@bundles.size {
     if @first_too_envied(exchange, viewer) is some(holder) { return Block { viewer, holder } }
   }
