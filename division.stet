@@ -1,4 +1,4 @@
-// A fair division, which stays fair as items are added to it or withdrawn from it.
+// A fair division, which stays fair as items are added or withdrawn, and as it's improved.
 
 must only panic explicitly
 

@@ -3,6 +3,11 @@
 //
 // List the recipients and items in a Valuation. Then call `Division.by_turns` or
 // `Division.by_envy_cycles` to divide them, or `Report.audit` to judge a division made by hand.
+//
+// A Division stays fair as it changes. `add` hands out one more item, `withdraw` takes one out
+// unless that would be unfair, and `improve` makes gifts and swaps that hurt nobody. `report` shows
+// how each recipient sees each bundle, and `report_without` does so for what would remain without
+// some items. `Division.from_bundles` carries on from bundles that were saved or mended by hand.
 
 pub module
 

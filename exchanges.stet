@@ -53,9 +53,9 @@ pub fn exchanges_in(valuation: Valuation, bundles: [List<Size>]) -> Exchanges {
 }
 
 fn helpful_exchanges(market: Market) -> List<Exchange> {
-  claim every exchange in result { market.offers(exchange) }
+  claim every exchange in result { market.is_helpful(exchange) }
   claim every exchange: Exchange {
-    if market.offers(exchange) { result.has(exchange) }
+    if market.is_helpful(exchange) { result.has(exchange) }
   }
 
   claim is_in_order(result)
@@ -64,11 +64,11 @@ fn helpful_exchanges(market: Market) -> List<Exchange> {
   var found = List<Exchange>()
   for item in 0..item_count {
     invariant every each in found {
-      market.offers(each) and each.in_return is none and each.item < item
+      market.is_helpful(each) and each.in_return is none and each.item < item
     }
 
     invariant every each: Exchange {
-      if market.offers(each) and each.in_return is none and each.item < item { found.has(each) }
+      if market.is_helpful(each) and each.in_return is none and each.item < item { found.has(each) }
     }
 
     invariant is_in_order(found)
@@ -88,9 +88,11 @@ fn helpful_exchanges(market: Market) -> List<Exchange> {
 }
 
 spec fn is_listed_up_to(market: Market, found: [Exchange], item: Int, later: Int) -> Bool {
-  (every each in found { market.offers(each) and comes_before_swap(each, item, later) })
+  (every each in found {
+    market.is_helpful(each) and comes_before_swap(each, item, later)
+  })
     and (every each: Exchange {
-      if market.offers(each) and comes_before_swap(each, item, later) { found.has(each) }
+      if market.is_helpful(each) and comes_before_swap(each, item, later) { found.has(each) }
     })
     and is_in_order(found)
 }

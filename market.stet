@@ -33,8 +33,13 @@ pub data Block { viewer: Size, holder: Size }
 // its best two. They envy it by more than one item if `less_one` is above 0.
 pub data Gap { whole: Difference, less_one: Difference, less_two: Difference }
 
-// No bundle is long enough for its worth to leave this range, so two gaps can be subtracted.
-type Difference = i128 where -(1 << 120) <= it <= 1 << 120
+// No bundle is worth more than this, since a list has at most 2^56 items, and a value is under
+// 2^63.
+const max_worth: i128 = 1 << 119
+
+// A gap is one worth less another, and less up to two values, so it's within this range. That
+// leaves room in an i128 to subtract one gap from another.
+type Difference = i128 where -2 * max_worth <= it <= 2 * max_worth
 
 // A division as it stands, fair or not. `holders[item]` has the item, `gaps[viewer][holder]` is how
 // the viewer sees the holder's bundle, and `is_content[viewer]` says that they envy nobody by more
@@ -107,7 +112,7 @@ pub spec fn Gap.after(self, items: [Item], exchange: Exchange, viewer: Int, hold
   min(@whole - lost, max(@less_one - lost, @less_two) + got) - gain
 }
 
-pub spec fn Market.offers(self, exchange: Exchange) -> Bool {
+pub spec fn Market.is_helpful(self, exchange: Exchange) -> Bool {
   is_helpful(@valuation.items, @bundles, exchange)
 }
 
@@ -159,7 +164,9 @@ fn gaps_of(valuation: Valuation, viewer: Size, bundles: [List<Size>]) -> List<Ga
 }
 
 fn gap_of(valuation: Valuation, viewer: Size, bundle: [Size], own: i128) -> Gap {
-  proved require viewer < valuation.recipients.size and 0 <= own <= 1 << 119
+  // The type of `own` allows far more than a worth can be, and the gap has to fit in a Difference.
+  proved require 0 <= own <= max_worth
+  proved require viewer < valuation.recipients.size
   proved require every item in bundle { item < valuation.items.size }
   claim is_true_gap(result, valuation.items, viewer, bundle, own)
 
@@ -187,11 +194,11 @@ fn Market.value(self, viewer: Size, item: Size?) -> Int {
 pub fn Market.swap(self, item: Size, later: Size) -> Exchange? {
   proved require item < later < @holders.size
   claim if result is some(swap) {
-    @offers(swap) and swap.item == item and swap.in_return == later
+    @is_helpful(swap) and swap.item == item and swap.in_return == later
   }
 
   claim every swap: Exchange {
-    if @offers(swap) and swap.item == item and swap.in_return == later { result == swap }
+    if @is_helpful(swap) and swap.item == item and swap.in_return == later { result == swap }
   }
 
   @if_helpful(item, @holders[later], later)
@@ -204,14 +211,14 @@ fn Market.if_helpful(self, item: Size, receiver: Size, in_return: Size?) -> Exch
   }
 
   claim if result is some(found) {
-    @offers(found)
+    @is_helpful(found)
       and found.item == item
       and found.receiver == receiver
       and found.in_return == in_return
   }
 
   claim every other: Exchange {
-    if @offers(other)
+    if @is_helpful(other)
         and other.item == item
         and other.receiver == receiver
         and other.in_return == in_return {
@@ -232,24 +239,30 @@ fn Market.if_helpful(self, item: Size, receiver: Size, in_return: Size?) -> Exch
 pub fn Market.gifts(self, item: Size) -> List<Exchange> {
   proved require item < @holders.size
   claim every gift in result {
-    @offers(gift) and gift.item == item and gift.in_return is none
+    @is_helpful(gift) and gift.item == item and gift.in_return is none
   }
 
   claim every gift: Exchange {
-    if @offers(gift) and gift.item == item and gift.in_return is none { result.has(gift) }
+    if @is_helpful(gift) and gift.item == item and gift.in_return is none { result.has(gift) }
   }
 
   claim is_in_order(result)
 
   var gifts = List<Exchange>()
+
+  // A giver gets nothing back, so if they value the item at all, they'd lose by any gift of it.
   if @value(@holders[item], item) > 0 { return gifts }
+
   for receiver in 0..@bundles.size {
     invariant every gift in gifts {
-      @offers(gift) and gift.item == item and gift.in_return is none and gift.receiver < receiver
+      @is_helpful(gift)
+        and gift.item == item
+        and gift.in_return is none
+        and gift.receiver < receiver
     }
 
     invariant every gift: Exchange {
-      if @offers(gift)
+      if @is_helpful(gift)
           and gift.item == item
           and gift.in_return is none
           and gift.receiver < receiver {
@@ -271,7 +284,7 @@ pub fn Market.gifts(self, item: Size) -> List<Exchange> {
 
 // Returns what blocks a helpful exchange, if anything does.
 pub fn Market.block(self, exchange: Exchange) -> Block? {
-  proved require @offers(exchange)
+  proved require @is_helpful(exchange)
   spec after = after_exchange(@bundles, exchange)
   claim is_rightly_marked(@valuation.items, @bundles, exchange, result)
   claim if result is some(pair) {
@@ -288,7 +301,7 @@ pub fn Market.block(self, exchange: Exchange) -> Block? {
 
 // Returns the first whom the viewer would envy by more than one item, after a helpful exchange.
 fn Market.first_too_envied(self, exchange: Exchange, viewer: Size) -> Size? {
-  proved require @offers(exchange) and viewer < @bundles.size
+  proved require @is_helpful(exchange) and viewer < @bundles.size
   spec after = after_exchange(@bundles, exchange)
   claim if result is some(holder) { excess_of(@valuation.items, after, viewer, holder) > 0 }
   claim every holder in 0..(result else @bundles.size) {
@@ -321,7 +334,7 @@ fn Market.first_too_envied(self, exchange: Exchange, viewer: Size) -> Size? {
 // Returns how far the viewer would prefer the holder's bundle without its best item, straight after
 // the exchange.
 pub fn Market.excess(self, exchange: Exchange, viewer: Size, holder: Size) -> i128 {
-  proved require @offers(exchange) and viewer < @bundles.size and holder < @bundles.size
+  proved require @is_helpful(exchange) and viewer < @bundles.size and holder < @bundles.size
   claim result == @gaps[viewer][holder].after(@valuation.items, exchange, viewer, holder)
 
   given = @value(viewer, exchange.item)
@@ -351,7 +364,7 @@ fn Exchange.gain_of(self, recipient: Size) -> Int {
 }
 
 pub proof fn a_gap_tells_the_excess(market: Market, exchange: Exchange, viewer: Int, holder: Int) {
-  require market.offers(exchange)
+  require market.is_helpful(exchange)
     and 0 <= viewer < market.bundles.size
     and 0 <= holder < market.bundles.size
 

@@ -114,7 +114,7 @@ spec fn is_answer(found: Exchange?, market: Market) -> Bool {
 
 spec fn are_gifts_blocked(market: Market) -> Bool {
   every gift: Exchange {
-    if market.offers(gift) and gift.in_return is none {
+    if market.is_helpful(gift) and gift.in_return is none {
       is_blocked(market.valuation.items, market.bundles, gift)
     }
   }
@@ -125,7 +125,7 @@ fn first_unblocked_gift(market: Market) -> Exchange? {
 
   for item in 0..market.holders.size {
     invariant every gift: Exchange {
-      if market.offers(gift) and gift.in_return is none and gift.item < item {
+      if market.is_helpful(gift) and gift.in_return is none and gift.item < item {
         is_blocked(market.valuation.items, market.bundles, gift)
       }
     }
@@ -154,7 +154,9 @@ fn Search.follow_moves(edit self, market: Market) {
     }
 
     invariant every swap: Exchange {
-      if market.offers(swap) and swap.in_return is some(later) and not is_untried(@partners, swap) {
+      if market.is_helpful(swap)
+          and swap.in_return is some(later)
+          and not is_untried(@partners, swap) {
         (swap.item >= moved or @holders[swap.item] == swap.giver)
           and (later >= moved or @holders[later] == swap.receiver)
       }
@@ -174,7 +176,7 @@ fn add_partners(edit partners: List<BitSet>, market: Market, moved: Size) {
   }
 
   claim every swap: Exchange {
-    if market.offers(swap)
+    if market.is_helpful(swap)
         and swap.in_return is some(later)
         and (swap.item == moved or later == moved) {
       is_untried(partners, swap)
@@ -184,7 +186,7 @@ fn add_partners(edit partners: List<BitSet>, market: Market, moved: Size) {
   for earlier in 0..moved {
     invariant every swap: Exchange {
       if is_untried(old partners, swap)
-          or (market.offers(swap) and swap.in_return == moved and swap.item < earlier) {
+          or (market.is_helpful(swap) and swap.in_return == moved and swap.item < earlier) {
         is_untried(partners, swap)
       }
     }
@@ -196,7 +198,7 @@ fn add_partners(edit partners: List<BitSet>, market: Market, moved: Size) {
   for later in moved + 1..partners.size {
     invariant every swap: Exchange {
       if is_untried(halfway, swap)
-          or (market.offers(swap)
+          or (market.is_helpful(swap)
             and swap.item == moved
             and swap.in_return is some(other)
             and other < later) {
@@ -289,7 +291,7 @@ fn Search.first_unblocked_swap(edit self, market: Market) -> Exchange? {
     while @partners[item].first_from(from) is some(later) {
       invariant @is_up_to_date(market) and item < from
       invariant every swap: Exchange {
-        if market.offers(swap) and is_untried(@partners, swap) {
+        if market.is_helpful(swap) and is_untried(@partners, swap) {
           swap.item > item
             or (swap.item == item and swap.in_return is some(other) and other >= from)
         }
@@ -315,7 +317,7 @@ fn Search.try_swap(edit self, market: Market, item: Size, later: Size) -> Exchan
   proved require @is_up_to_date(market) and item < later < market.holders.size
   claim @is_up_to_date(market)
   claim if result is some(swap) {
-    market.offers(swap)
+    market.is_helpful(swap)
       and swap.item == item
       and swap.in_return == later
       and not is_blocked(market.valuation.items, market.bundles, swap)
@@ -341,7 +343,7 @@ fn Search.try_swap(edit self, market: Market, item: Size, later: Size) -> Exchan
 proof fn shelved_swaps_are_blocked(search: Search, market: Market) {
   require search.is_up_to_date(market)
   claim every swap: Exchange {
-    if market.offers(swap) and is_shelved(search.shelves, swap) {
+    if market.is_helpful(swap) and is_shelved(search.shelves, swap) {
       is_blocked(market.valuation.items, market.bundles, swap)
     }
   } by {

@@ -1,4 +1,5 @@
-// The steps of envy-cycle elimination, on bundles and the table of their worths.
+// Bundles with the table of their worths, and the changes that keep the two in step: handing out an
+// item, making a gift or a swap, and trading away loops of envy.
 
 must only panic explicitly
 
@@ -55,7 +56,8 @@ fn worths_to_everyone(valuation: Valuation, bundle: [Size]) -> List<i128> {
   List.filled_by(valuation.recipients.size, viewer => bundle_worth(valuation, viewer, bundle))
 }
 
-// What holds from one item to the next, once the first `given` items have been handed out.
+// The table is right and the promises hold, once the first `given` items have been handed out. It's
+// so between one item and the next, and between one exchange and the next.
 pub spec fn Shares.is_settled(self, items: [Item], given: Int) -> Bool {
   @is_priced(items)
     and gives_each_once(@bundles, given)
