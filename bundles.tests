@@ -1,4 +1,4 @@
-import ./helpers { valuation_of }
+import ./tests/helpers/estates { valuation_of }
 
 fn check_three_items(bundles: [List<Size>]) {
   check_bundles(valuation_of([[1, 2, 3], [3, 2, 1]]), bundles)

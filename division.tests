@@ -1,4 +1,4 @@
-import ./helpers { valuation_of }
+import ./tests/helpers/estates { valuation_of }
 
 test "an item goes to someone unenvied, even if another wants it more" {
   expect Division.by_envy_cycles(valuation_of([[9, 9], [1, 1]])).bundles() == [[0], [1]]

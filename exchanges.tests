@@ -1,4 +1,4 @@
-import ./helpers { valuation_of }
+import ./tests/helpers/estates { valuation_of }
 
 fn blocks(rows: [List<Int>], bundles: [List<Size>]) -> List<Block?> {
   exchanges_in(valuation_of(rows), bundles).offers.map(offer => offer.block)

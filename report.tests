@@ -1,4 +1,4 @@
-import ./helpers { valuation_of }
+import ./tests/helpers/estates { valuation_of }
 
 test "the table has every bundle's worth to every recipient" {
   report = Report.audit(valuation_of([[8, 3, 1], [4, 5, 6]]), [[0], [1, 2]])

@@ -1,4 +1,4 @@
-import ./helpers { valuation_of }
+import ./tests/helpers/estates { valuation_of }
 
 fn after_trades(rows: [List<Int>], take bundles: List<List<Size>>) -> List<List<Size>> {
   valuation = valuation_of(rows)

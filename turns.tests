@@ -1,4 +1,4 @@
-import ./helpers { valuation_of }
+import ./tests/helpers/estates { valuation_of }
 
 test "each recipient in turn takes their favorite of what's left" {
   rows: List<List<Int>> = [[9, 8, 7, 1, 2], [9, 1, 5, 3, 2], [1, 2, 9, 8, 3]]

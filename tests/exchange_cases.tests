@@ -2,11 +2,7 @@
 
 import envyfree { Division, Item, Report, Valuation }
 
-// Each item has a value for Ann, one for Bo and perhaps one for Cy.
-pub fn estate(items: [(Text, List<Int>)]) -> Valuation {
-  heirs: List<Text> = ["Ann", "Bo", "Cy"]
-  Valuation.new(heirs[..items[0].1.size], items.map(((name, values)) => Item { name, values }))
-}
+import ./helpers/estates { estate }
 
 fn listed(division: Division) -> Text { "{division.report().exchanges()}" }
 

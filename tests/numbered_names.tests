@@ -3,7 +3,7 @@
 import envyfree { Division, Item, Valuation }
 import unicode
 
-import ./exchange_cases { estate }
+import ./helpers/estates { estate }
 
 test "numbered boxes" {
   var division =

@@ -5,7 +5,8 @@ import envyfree { Division, Item, Report, Valuation }
 import random
 import unicode
 
-import ./model { Bundles, Rows, plain_envy, random_bundles, random_rows, worth }
+import ./helpers/generated { all_bundles_for_two, all_small_rows, random_bundles, random_rows }
+import ./helpers/plain { Bundles, Rows, plain_envy, worth }
 
 // `rows[recipient][item]` is a value.
 type Estate { heirs: List<Text>, things: List<Text>, rows: Rows }
@@ -146,7 +147,7 @@ fn expect_true_texts(estate: Estate, edit rng: random.Rng) {
 }
 
 // No two names are alike, so printing the wrong one can't go unseen.
-fn numbered(take rows: Rows) -> Estate {
+fn with_clear_names(take rows: Rows) -> Estate {
   Estate {
     heirs: List.filled_by(rows.size, at => "heir {at}"),
     things: List.filled_by(rows[0].size, at => "thing {at}"),
@@ -156,19 +157,14 @@ fn numbered(take rows: Rows) -> Estate {
 
 test "the text has the right names, items, numbers and verdict on random values" (seed: u64) {
   var rng = random.new(seed)
-  expect_true_texts(numbered(random_rows(edit rng)), edit rng)
+  expect_true_texts(with_clear_names(random_rows(edit rng)), edit rng)
 }
 
 test "the text is right for all values of 0 to 2 and all divisions, with two heirs and three items" {
   var verdicts = Set<Text>()
-  for code in 0..3.pow(6) {
-    estate = numbered(
-      List.filled_by(2, row => List.filled_by(3, item => code / 3.pow(row * 3 + item) % 3))
-    )
-    for owners in 0..8 {
-      var bundles: Bundles = [[], []]
-      for item in 0..3 { bundles[(owners >> item) & 1].push(Size(item)) }
-
+  for rows in all_small_rows(2, 3) {
+    estate = with_clear_names(rows)
+    for bundles in all_bundles_for_two(3) {
       report = Report.audit(estate.valuation(), bundles)
       expect_true_text(estate, report)
       verdicts.add("{report}".lines().last() else "")
@@ -183,7 +179,7 @@ test "the text is right for all values of 0 to 2 and all divisions, with two hei
 test "the text is right for 60 heirs and 400 items" {
   var rng = random.new(1)
   rows = List.filled_by(60, _ => List.filled_by(400, _ => Int(rng.below(1000))))
-  expect_true_texts(numbered(rows), edit rng)
+  expect_true_texts(with_clear_names(rows), edit rng)
 }
 
 const odd_names: List<Text> = [

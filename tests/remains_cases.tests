@@ -2,7 +2,7 @@
 
 import envyfree { Division, InvalidPositions, Unfair }
 
-import ./exchange_cases { estate }
+import ./helpers/estates { estate }
 
 fn four_items() -> Division {
   Division.by_envy_cycles(estate([

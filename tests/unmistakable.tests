@@ -5,7 +5,8 @@
 import envyfree { Item, Report, Valuation }
 import unicode
 
-import ./model { Bundles }
+import ./helpers/generated { all_bundles_for_two }
+import ./helpers/plain { Bundles }
 
 // These repeat, look alike, show as nothing, or resemble the report's own words.
 const confusing_names: List<Text> = [
@@ -47,10 +48,7 @@ fn lines_read(heirs: [Text], things: List<Item>, bundles: Bundles) -> List<Text>
 fn expect_lists_differ(heirs: [Text], things: [Text]) {
   items = things.map(name => Item { name, values: [0, 0] })
   var lists = Set<List<Text>>()
-  for owners in 0..2.pow(things.size) {
-    var bundles: Bundles = [[], []]
-    for item in 0..things.size { bundles[owners / 2.pow(item) % 2].push(Size(item)) }
-
+  for bundles in all_bundles_for_two(things.size) {
     // An heir finds their line by its words, and not by where it stands.
     expect lists.add(lines_read(heirs, items, bundles)[..2].sorted())
   }

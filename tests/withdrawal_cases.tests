@@ -2,7 +2,7 @@
 
 import envyfree { Division, Item, RefusedWithdrawal, Taking, Valuation, Withdrawal }
 
-import ./exchange_cases { estate }
+import ./helpers/estates { estate }
 
 const ann = 0
 const bo = 1

@@ -4,11 +4,10 @@
 import envyfree { Division, Item, Report, Valuation }
 import random
 
-import ../helpers { valuation_of }
-import ./exchange_model { expect_improved, holder_of, traded }
-import ./model {
-  Bundles, Rows, everyone, expect_promises, has_loop, random_bundles, random_rows, unfair_pairs,
-}
+import ./helpers/checks { expect_improved, expect_promises, traded }
+import ./helpers/estates { valuation_of }
+import ./helpers/generated { all_small_rows, random_division, random_rows }
+import ./helpers/plain { Bundles, Rows, everyone, has_loop, holder_of, unfair_pairs }
 
 type Outcome = no_item | unfair | traded | kept
 
@@ -100,15 +99,7 @@ test "withdrawing follows the rules however a division began, between adding and
 ) {
   var rng = random.new(seed)
   rows = random_rows(edit rng)
-  by_hand = random_bundles(edit rng, rows.size, rows[0].size)
-  var division = if unfair_pairs(rows, by_hand).is_empty() {
-    Division.from_bundles(valuation_of(rows), by_hand)
-  } else if rng.below(2) == 0 {
-    Division.by_turns(valuation_of(rows))
-  } else {
-    Division.by_envy_cycles(valuation_of(rows))
-  }
-
+  var division = random_division(edit rng, rows)
   for step in 0..20 {
     match rng.below(8) {
       0 => _ = expect_improved(rows_of(division.valuation), edit division)
@@ -125,8 +116,7 @@ test "withdrawing follows the rules however a division began, between adding and
 test "withdrawing follows the rules for all values of 0 to 2, with two recipients and four items" {
   set_time_limit(120s)
   var outcomes = Set<Outcome>()
-  for code in 0..3.pow(8) {
-    rows = List.filled_by(2, row => List.filled_by(4, item => code / 3.pow(row * 4 + item) % 3))
+  for rows in all_small_rows(2, 4) {
     for position in 0..=4 {
       var division = Division.by_envy_cycles(valuation_of(rows))
       outcomes.add(expect_withdrawn(edit division, position))
