@@ -1,7 +1,7 @@
-import ./tests/helpers/estates { valuation_of }
+import ./tests/helpers/estates { unnamed_estate }
 
 fn check_three_items(bundles: [List<Size>]) {
-  check_bundles(valuation_of([[1, 2, 3], [3, 2, 1]]), bundles)
+  check_bundles(unnamed_estate([[1, 3], [2, 2], [3, 1]]), bundles)
 }
 
 test "bundles may be empty, and may list their items in any order" {

@@ -1,31 +1,31 @@
-import ./tests/helpers/estates { valuation_of }
+import ./tests/helpers/estates { unnamed_estate }
 
 test "an item goes to someone unenvied, even if another wants it more" {
-  expect Division.by_envy_cycles(valuation_of([[9, 9], [1, 1]])).bundles() == [[0], [1]]
+  expect Division.by_envy_cycles(unnamed_estate([[9, 1], [9, 1]])).bundles() == [[0], [1]]
 }
 
 test "of the unenvied, the one who values an item most gets it, and the first wins a tie" {
-  expect Division.by_envy_cycles(valuation_of([[1], [7], [7]])).bundles() == [[], [0], []]
+  expect Division.by_envy_cycles(unnamed_estate([[1, 7, 7]])).bundles() == [[], [0], []]
 }
 
 test "bundles are traded as soon as envy forms a loop" {
   // The second recipient envies item 0, and so gets item 1, which the first would rather have.
-  expect Division.by_envy_cycles(valuation_of([[5, 9], [4, 1]])).bundles() == [[1], [0]]
+  expect Division.by_envy_cycles(unnamed_estate([[5, 4], [9, 1]])).bundles() == [[1], [0]]
 }
 
 test "one recipient gets everything, and no items leave every bundle empty" {
-  expect Division.by_envy_cycles(valuation_of([[3, 0, 2]])).bundles() == [[0, 1, 2]]
-  expect Division.by_envy_cycles(valuation_of([[], []])).bundles() == [[], []]
+  expect Division.by_envy_cycles(unnamed_estate([[3], [0], [2]])).bundles() == [[0, 1, 2]]
+  expect Division.by_envy_cycles(Valuation.new(["Ann", "Bo"], [])).bundles() == [[], []]
 }
 
 test "the report names the item that the envy comes down to" {
-  report = Division.by_envy_cycles(valuation_of([[9, 1], [8, 2]])).report()
+  report = Division.by_envy_cycles(unnamed_estate([[9, 8], [1, 2]])).report()
   expect report.bundles == [[0], [1]]
   expect report.views[1][0].envy == :up_to(0) and report.views[0][1].envy == :no_envy
 }
 
 test "an added item is handed out like any other, and may set off a trade" {
-  var division = Division.by_envy_cycles(valuation_of([[5], [4]]))
+  var division = Division.by_envy_cycles(unnamed_estate([[5, 4]]))
   expect division.bundles() == [[0], []]
   division.add(Item { name: "clock", values: [9, 1] })
   expect division.bundles() == [[1], [0]]
@@ -33,7 +33,7 @@ test "an added item is handed out like any other, and may set off a trade" {
 }
 
 test "a refused item changes nothing" {
-  before = Division.by_envy_cycles(valuation_of([[5], [4]]))
+  before = Division.by_envy_cycles(unnamed_estate([[5, 4]]))
   var division = copy before
   expect division.add(Item { name: "debt", values: [1, -1] }) fails :negative(1, 1)
   expect division.add(Item { name: "clock", values: [1] }) fails :wrong_count(1, 2, 1)
@@ -41,7 +41,7 @@ test "a refused item changes nothing" {
 }
 
 test "a division by turns takes further items too" {
-  var division = Division.by_turns(valuation_of([[9, 2, 1], [8, 3, 1]]))
+  var division = Division.by_turns(unnamed_estate([[9, 8], [2, 3], [1, 1]]))
   expect division.bundles() == [[0, 2], [1]]
 
   // Added items don't go by turns. The second recipient is the unenvied one for both of these.
@@ -51,18 +51,18 @@ test "a division by turns takes further items too" {
 }
 
 test "a fair division made by hand is kept, and takes further items" {
-  var division = Division.from_bundles(valuation_of([[9, 2, 1], [8, 3, 1]]), [[2, 1], [0]])
+  var division = Division.from_bundles(unnamed_estate([[9, 8], [2, 3], [1, 1]]), [[2, 1], [0]])
   expect division.bundles() == [[2, 1], [0]]
   division.add(Item { name: "clock", values: [1, 1] })
   expect division.bundles() == [[2, 1, 3], [0]]
 }
 
 test "a loop in a division made by hand is traded away" {
-  expect Division.from_bundles(valuation_of([[1, 2], [2, 1]]), [[0], [1]]).bundles() == [[1], [0]]
+  expect Division.from_bundles(unnamed_estate([[1, 2], [2, 1]]), [[0], [1]]).bundles() == [[1], [0]]
 }
 
 test "a division that breaks a promise can't be carried on" {
-  valuation = valuation_of([[1, 1], [1, 1]])
+  valuation = unnamed_estate([[1, 1], [1, 1]])
   expect Division.from_bundles(valuation, [[0, 1], []]) fails Unfair { viewer: 1, holder: 0 }
   expect Division.from_bundles(valuation, [[0], [0]]) fails :given_twice(0)
   expect "{Unfair { viewer: 1, holder: 0 }}"
@@ -71,11 +71,14 @@ test "a division that breaks a promise can't be carried on" {
 
 test "a refusal passes over envy that one item ends, and names the first pair that's worse" {
   // Recipient 0 envies 1 by one item, and 2 and 3 by more. Recipient 1 envies 0 by more too.
-  valuation = valuation_of([
-    [1, 0, 9, 2, 2, 5, 5],
-    [9, 9, 0, 0, 0, 0, 0],
-    [0, 0, 0, 1, 1, 0, 0],
-    [0, 0, 0, 0, 0, 1, 1],
+  valuation = unnamed_estate([
+    [1, 9, 0, 0],
+    [0, 9, 0, 0],
+    [9, 0, 0, 0],
+    [2, 0, 1, 0],
+    [2, 0, 1, 0],
+    [5, 0, 0, 1],
+    [5, 0, 0, 1],
   ])
 
   expect Division.from_bundles(valuation, [[0, 1], [2], [3, 4], [5, 6]]) fails Unfair {
@@ -85,7 +88,7 @@ test "a refusal passes over envy that one item ends, and names the first pair th
 }
 
 fn expect_same_refusal(bundles: [List<Size>], reason: Str) {
-  valuation = valuation_of([[1, 1, 1], [1, 1, 1]])
+  valuation = unnamed_estate([[1, 1], [1, 1], [1, 1]])
   expect Report.audit(valuation, bundles) fails fault and "{fault}" == reason
   expect Division.from_bundles(valuation, bundles) fails InvalidBundles(fault)
     and "{fault}" == reason

@@ -1,13 +1,14 @@
 import ./valuation { Item, Valuation }
 
-fn heirs(take items: List<Item>) -> Valuation { Valuation.new(["Ann", "Bo", "Cyrus"], items) }
-
 test "the text has the bundles, the table, and each envy with its item" {
-  valuation = heirs([
-    Item { name: "the piano", values: [100, 70, 5] },
-    Item { name: "the clock", values: [20, 30, 8] },
-    Item { name: "the rug", values: [3, 10, 0] },
-  ])
+  valuation = Valuation.new(
+    ["Ann", "Bo", "Cyrus"],
+    [
+      Item { name: "the piano", values: [100, 70, 5] },
+      Item { name: "the clock", values: [20, 30, 8] },
+      Item { name: "the rug", values: [3, 10, 0] },
+    ],
+  )
 
   expect "{Report.audit(valuation, [[0, 1], [2], []])}" == """
     Ann gets    the piano, the clock
@@ -34,7 +35,8 @@ test "the text has the bundles, the table, and each envy with its item" {
 }
 
 test "the text says so when there's no envy" {
-  expect "{Report.audit(heirs([]), [[], [], []])}".ends_with("\n\nFair: nobody envies anyone.\n")
+  valuation = Valuation.new(["Ann", "Bo", "Cyrus"], [])
+  expect "{Report.audit(valuation, [[], [], []])}".ends_with("\n\nFair: nobody envies anyone.\n")
 }
 
 test "a name can't add a line to the text" {
@@ -43,7 +45,7 @@ test "a name can't add a line to the text" {
 }
 
 test "the text says which of two chairs each heir gets, and which one ends the envy" {
-  estate = Valuation.new(
+  valuation = Valuation.new(
     ["Ann", "Bo"],
     [
       Item { name: "chair", values: [90, 90] },
@@ -52,7 +54,7 @@ test "the text says which of two chairs each heir gets, and which one ends the e
     ],
   )
 
-  expect "{Report.audit(estate, [[1, 0], [2]])}" == """
+  expect "{Report.audit(valuation, [[1, 0], [2]])}" == """
     Ann gets  chair #1, chair #0
     Bo gets   rug #2
 
@@ -67,8 +69,8 @@ test "the text says which of two chairs each heir gets, and which one ends the e
 }
 
 test "the text says which of two heirs with one name gets the item" {
-  estate = Valuation.new(["Sam", "Sam"], [Item { name: "the piano", values: [5, 7] }])
-  expect "{Report.audit(estate, [[0], []])}" == """
+  valuation = Valuation.new(["Sam", "Sam"], [Item { name: "the piano", values: [5, 7] }])
+  expect "{Report.audit(valuation, [[0], []])}" == """
     Sam #0 gets  the piano
     Sam #1 gets  nothing
 

@@ -1,37 +1,37 @@
 // Compares the package, as a user imports it, with a slow reading of the spec that shares no code
-// with it. Here `rows[recipient][item]` is a value.
+// with it.
 
 import envyfree { Division, Item, Report, Unfair, Valuation }
 import random
 
 import ./helpers/checks { add_the_rest, expect_promises, expect_true_report }
-import ./helpers/estates { first_items, valuation_of }
-import ./helpers/generated { all_small_rows, random_bundles, random_rows }
-import ./helpers/plain { Rows, has_loop, plain_is_fair, plain_turns, unfair_pairs }
+import ./helpers/estates { first_items }
+import ./helpers/generated { all_small_valuations, random_bundles, random_valuation }
+import ./helpers/plain { has_loop, plain_is_fair, plain_turns, unfair_pairs }
 
 // Checks both methods, and that items can be added after the first `picked` were picked by turns.
-fn expect_both_methods(rows: Rows, picked: Int) -> Int {
-  var by_turns = Division.by_turns(valuation_of(first_items(rows, picked)))
-  expect by_turns.bundles() == plain_turns(first_items(rows, picked))
-  expect_promises(rows, by_turns)
-  _ = add_the_rest(rows, edit by_turns)
+fn expect_both_methods(valuation: Valuation, picked: Int) -> Int {
+  var by_turns = Division.by_turns(first_items(valuation, picked))
+  expect by_turns.bundles() == plain_turns(first_items(valuation, picked))
+  expect_promises(valuation, by_turns)
+  _ = add_the_rest(valuation, edit by_turns)
 
-  var one_by_one = Division.by_envy_cycles(valuation_of(first_items(rows, 0)))
-  trades = add_the_rest(rows, edit one_by_one)
-  expect Division.by_envy_cycles(valuation_of(rows)).bundles() == one_by_one.bundles()
+  var one_by_one = Division.by_envy_cycles(first_items(valuation, 0))
+  trades = add_the_rest(valuation, edit one_by_one)
+  expect Division.by_envy_cycles(valuation).bundles() == one_by_one.bundles()
   trades
 }
 
 test "both methods follow the spec on random values" (seed: u64) {
   var rng = random.new(seed)
-  rows = random_rows(edit rng)
-  _ = expect_both_methods(rows, rng.below(rows[0].size + 1))
+  valuation = random_valuation(edit rng)
+  _ = expect_both_methods(valuation, rng.below(valuation.items.size + 1))
 }
 
 test "both methods follow the spec for all values of 0 to 2, with three recipients and items" {
   set_time_limit(120s)
   var trades = 0
-  for rows in all_small_rows(3, 3) { trades += expect_both_methods(rows, 3) }
+  for valuation in all_small_valuations(3, 3) { trades += expect_both_methods(valuation, 3) }
 
   expect trades > 0
 }
@@ -40,20 +40,20 @@ test "an audit follows the spec on any division, and only a fair one can be carr
   seed: u64,
 ) {
   var rng = random.new(seed)
-  rows = random_rows(edit rng)
-  count = rng.below(rows[0].size + 1)
-  bundles = random_bundles(edit rng, rows.size, count)
+  valuation = random_valuation(edit rng)
+  count = rng.below(valuation.items.size + 1)
+  bundles = random_bundles(edit rng, valuation.recipients.size, count)
 
-  valuation = valuation_of(first_items(rows, count))
-  expect_true_report(rows, Report.audit(valuation, bundles))
-  if plain_is_fair(rows, bundles) {
-    var division = Division.from_bundles(valuation, bundles)
-    expect (division.bundles() != bundles) == has_loop(rows, bundles)
-    expect_promises(rows, division)
-    _ = add_the_rest(rows, edit division)
+  at_first = first_items(valuation, count)
+  expect_true_report(valuation, Report.audit(at_first, bundles))
+  if plain_is_fair(valuation, bundles) {
+    var division = Division.from_bundles(at_first, bundles)
+    expect (division.bundles() != bundles) == has_loop(valuation, bundles)
+    expect_promises(valuation, division)
+    _ = add_the_rest(valuation, edit division)
   } else {
-    expect Division.from_bundles(valuation, bundles) fails Unfair { viewer, holder }
-      and (viewer, holder) == unfair_pairs(rows, bundles)[0]
+    expect Division.from_bundles(at_first, bundles) fails Unfair { viewer, holder }
+      and (viewer, holder) == unfair_pairs(valuation, bundles)[0]
   }
 }
 

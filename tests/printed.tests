@@ -5,16 +5,16 @@ import envyfree { Division, Item, Report, Valuation }
 import random
 import unicode
 
-import ./helpers/generated { all_bundles_for_two, all_small_rows, random_bundles, random_rows }
-import ./helpers/plain { Bundles, Rows, plain_envy, worth }
+import ./helpers/estates { estate_by, unnamed_estate }
+import ./helpers/generated {
+  all_bundles_for_two, all_small_valuations, random_bundles, random_valuation,
+}
+import ./helpers/plain { Bundles, everyone, plain_envy, worth }
 
-// `rows[recipient][item]` is a value.
-type Estate { heirs: List<Text>, things: List<Text>, rows: Rows }
-
-fn Estate.valuation(self) -> Valuation {
-  Valuation.new(@heirs, List.filled_by(@things.size, at => Item {
-    name: @things[at],
-    values: @rows.map(row => row[at]),
+fn renamed(valuation: Valuation, heirs: [Text], things: [Text]) -> Valuation {
+  Valuation.new(heirs, List.filled_by(things.size, at => Item {
+    name: things[at],
+    values: valuation.items[at].values,
   }))
 }
 
@@ -68,14 +68,14 @@ fn place(edit line: Text, cell: Str, column: Int) {
   if not cell.is_empty() { line = unicode.pad_end(line, column) + cell }
 }
 
-fn plain_list(estate: Estate, bundles: Bundles) -> Text {
-  var lines = estate.heirs.map(heir => "{heir} gets")
+fn plain_list(valuation: Valuation, bundles: Bundles) -> Text {
+  var lines = valuation.recipients.map(heir => "{heir} gets")
   column = widest(lines) + 2
   for holder, bundle in bundles {
     var contents = if bundle.is_empty() { "nothing" } else { "" }
     for at, item in bundle {
       if at > 0 { contents += ", " }
-      contents += estate.things[item]
+      contents += valuation.items[item].name
     }
 
     place(edit lines[holder], contents, column)
@@ -85,11 +85,12 @@ fn plain_list(estate: Estate, bundles: Bundles) -> Text {
 }
 
 // Writes the table a column at a time, with each lined up on the right.
-fn plain_table(estate: Estate, bundles: Bundles) -> Text {
-  var lines = ["Bundle of"] + estate.heirs.map(heir => "Worth to {heir}")
+fn plain_table(valuation: Valuation, bundles: Bundles) -> Text {
+  var lines = ["Bundle of"] + valuation.recipients.map(heir => "Worth to {heir}")
   var edge = widest(lines)
   for holder, bundle in bundles {
-    cells = [estate.heirs[holder]] + estate.rows.map(values => "{worth(values, bundle)}")
+    cells = [valuation.recipients[holder]]
+      + everyone(valuation).map(viewer => "{worth(valuation, viewer, bundle)}")
     edge += 2 + widest(cells)
     for at, cell in cells {
       place(edit lines[at], cell, edge - unicode.display_width(cell))
@@ -99,16 +100,17 @@ fn plain_table(estate: Estate, bundles: Bundles) -> Text {
   lines.join("\n") + "\n"
 }
 
-fn plain_sentences(estate: Estate, bundles: Bundles) -> Text {
+fn plain_sentences(valuation: Valuation, bundles: Bundles) -> Text {
   var text = "", verdict = "Fair: nobody envies anyone."
-  for viewer, values in estate.rows {
-    own = worth(values, bundles[viewer])
+  for viewer in everyone(valuation) {
+    own = worth(valuation, viewer, bundles[viewer])
     for holder, bundle in bundles {
-      envy = plain_envy(estate.rows, bundles, viewer, holder)
+      envy = plain_envy(valuation, bundles, viewer, holder)
       (:up_to(item) | :beyond(item)) = envy else continue
-      rest = worth(values, bundle.filter(each => each != item))
-      text += "{estate.heirs[viewer]} envies {estate.heirs[holder]} "
-      text += "({worth(values, bundle)} to {own}). Setting aside {estate.things[item]} "
+      rest = worth(valuation, viewer, bundle.filter(each => each != item))
+      text += "{valuation.recipients[viewer]} envies {valuation.recipients[holder]} "
+      text += "({worth(valuation, viewer, bundle)} to {own}). "
+      text += "Setting aside {valuation.items[item].name} "
       text += "{if rest > own { "doesn't end" } else { "ends" }} that ({rest} to {own}).\n"
       if rest > own {
         verdict = "Not fair: some envy goes beyond one item."
@@ -121,13 +123,15 @@ fn plain_sentences(estate: Estate, bundles: Bundles) -> Text {
   "{text}{verdict}\n"
 }
 
-fn expect_true_text(estate: Estate, report: Report) {
-  mimics_the_list = estate.things.any(name => name.contains(",") or legible(name) == "nothing")
-  shown = Estate {
-    heirs: as_printed(estate.heirs, are_in_doubt(estate.heirs)),
-    things: as_printed(estate.things, are_in_doubt(estate.things) or mimics_the_list),
-    rows: estate.rows,
-  }
+fn expect_true_text(valuation: Valuation, report: Report) {
+  heirs = valuation.recipients
+  things = valuation.items.map(item => item.name)
+  mimics_the_list = things.any(name => name.contains(",") or legible(name) == "nothing")
+  shown = renamed(
+    valuation,
+    as_printed(heirs, are_in_doubt(heirs)),
+    as_printed(things, are_in_doubt(things) or mimics_the_list),
+  )
 
   expect "{report}"
     == [
@@ -138,35 +142,24 @@ fn expect_true_text(estate: Estate, report: Report) {
 }
 
 // Checks the reports of a division made at random, which is seldom fair, and of both methods.
-fn expect_true_texts(estate: Estate, edit rng: random.Rng) {
-  valuation = estate.valuation()
-  by_hand = random_bundles(edit rng, estate.heirs.size, estate.things.size)
-  expect_true_text(estate, Report.audit(valuation, by_hand))
-  expect_true_text(estate, Division.by_turns(valuation).report())
-  expect_true_text(estate, Division.by_envy_cycles(valuation).report())
-}
-
-// No two names are alike, so printing the wrong one can't go unseen.
-fn with_clear_names(take rows: Rows) -> Estate {
-  Estate {
-    heirs: List.filled_by(rows.size, at => "heir {at}"),
-    things: List.filled_by(rows[0].size, at => "thing {at}"),
-    rows,
-  }
+fn expect_true_texts(valuation: Valuation, edit rng: random.Rng) {
+  by_hand = random_bundles(edit rng, valuation.recipients.size, valuation.items.size)
+  expect_true_text(valuation, Report.audit(valuation, by_hand))
+  expect_true_text(valuation, Division.by_turns(valuation).report())
+  expect_true_text(valuation, Division.by_envy_cycles(valuation).report())
 }
 
 test "the text has the right names, items, numbers and verdict on random values" (seed: u64) {
   var rng = random.new(seed)
-  expect_true_texts(with_clear_names(random_rows(edit rng)), edit rng)
+  expect_true_texts(random_valuation(edit rng), edit rng)
 }
 
 test "the text is right for all values of 0 to 2 and all divisions, with two heirs and three items" {
   var verdicts = Set<Text>()
-  for rows in all_small_rows(2, 3) {
-    estate = with_clear_names(rows)
+  for valuation in all_small_valuations(2, 3) {
     for bundles in all_bundles_for_two(3) {
-      report = Report.audit(estate.valuation(), bundles)
-      expect_true_text(estate, report)
+      report = Report.audit(valuation, bundles)
+      expect_true_text(valuation, report)
       verdicts.add("{report}".lines().last() else "")
     }
   }
@@ -178,8 +171,7 @@ test "the text is right for all values of 0 to 2 and all divisions, with two hei
 // short.
 test "the text is right for 60 heirs and 400 items" {
   var rng = random.new(1)
-  rows = List.filled_by(60, _ => List.filled_by(400, _ => Int(rng.below(1000))))
-  expect_true_texts(with_clear_names(rows), edit rng)
+  expect_true_texts(estate_by(60, 400, (_, _) => rng.below(1000)), edit rng)
 }
 
 const odd_names: List<Text> = [
@@ -205,14 +197,10 @@ const odd_names: List<Text> = [
 test "the text is right whatever the names are" (seed: u64, drawn_names: List<Text>) {
   var rng = random.new(seed)
   names = odd_names + drawn_names
-  rows = random_rows(edit rng)
-  estate = Estate {
-    heirs: List.filled_by(rows.size, _ => names[rng.below(names.size)]),
-    things: List.filled_by(rows[0].size, _ => names[rng.below(names.size)]),
-    rows,
-  }
-
-  expect_true_texts(estate, edit rng)
+  valuation = random_valuation(edit rng)
+  heirs = valuation.recipients.map(_ => names[rng.below(names.size)])
+  things = valuation.items.map(_ => names[rng.below(names.size)])
+  expect_true_texts(renamed(valuation, heirs, things), edit rng)
 }
 
 // Drawn names mostly have a repeat among them, and so are seldom printed without their positions.
@@ -221,7 +209,7 @@ test "the text is right for each pair of odd names" {
   for first in odd_names {
     for second in odd_names {
       names: List<Text> = [first, second]
-      expect_true_texts(Estate { heirs: names, things: names, rows: [[3, 1], [2, 1]] }, edit rng)
+      expect_true_texts(renamed(unnamed_estate([[3, 2], [1, 1]]), names, names), edit rng)
     }
   }
 }

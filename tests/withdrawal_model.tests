@@ -5,15 +5,10 @@ import envyfree { Division, Item, Report, Valuation }
 import random
 
 import ./helpers/checks { expect_improved, expect_promises, traded }
-import ./helpers/estates { valuation_of }
-import ./helpers/generated { all_small_rows, random_division, random_rows }
-import ./helpers/plain { Bundles, Rows, everyone, has_loop, holder_of, unfair_pairs }
+import ./helpers/generated { all_small_valuations, random_division, random_valuation }
+import ./helpers/plain { Bundles, everyone, has_loop, holder_of, unfair_pairs }
 
 type Outcome = no_item | unfair | traded | kept
-
-fn rows_of(valuation: Valuation) -> Rows {
-  List.filled_by(valuation.recipients.size, each => valuation.items.map(item => item.values[each]))
-}
 
 // The items have to have different names.
 fn bundles_among(remaining: Valuation, division: Division) -> Bundles {
@@ -59,13 +54,12 @@ fn expect_withdrawn(edit division: Division, position: Int) -> Outcome {
   }
 
   remaining = Valuation.new(before.valuation.recipients, items.filter(each => each != item))
-  rows = rows_of(remaining)
   bundles = bundles_among(remaining, before)
 
   // Refused or not, it's numbered as in the report of what would remain.
   expect before.report_without([position]).bundles == bundles
 
-  if unfair_pairs(rows, bundles).first() is some(pair) {
+  if unfair_pairs(remaining, bundles).first() is some(pair) {
     expect division.withdraw(position) fails :unfair(named, viewer, holder)
       and named == position
       and (viewer, holder) == pair
@@ -77,14 +71,14 @@ fn expect_withdrawn(edit division: Division, position: Int) -> Outcome {
   expect withdrawal.item == item and withdrawal.holder == holder_of(before.bundles(), position)
   expect division.valuation.recipients == remaining.recipients
   expect division.valuation.items == remaining.items
-  expect_promises(rows, division)
+  expect_promises(remaining, division)
 
   // Someone who knows only what the result says can work out who has what.
   var told = copy bundles
-  for takings in withdrawal.trades.loops { told = traded(rows, told, takings) }
+  for takings in withdrawal.trades.loops { told = traded(remaining, told, takings) }
   expect told == division.bundles()
 
-  if not has_loop(rows, bundles) {
+  if not has_loop(remaining, bundles) {
     expect division.bundles() == bundles
     return :kept
   }
@@ -98,15 +92,15 @@ test "withdrawing follows the rules however a division began, between adding and
   seed: u64,
 ) {
   var rng = random.new(seed)
-  rows = random_rows(edit rng)
-  var division = random_division(edit rng, rows)
+  valuation = random_valuation(edit rng)
+  var division = random_division(edit rng, valuation)
   for step in 0..20 {
     match rng.below(8) {
-      0 => _ = expect_improved(rows_of(division.valuation), edit division)
+      0 => _ = expect_improved(division.valuation, edit division)
       1 | 2 => {
-        values = everyone(rows).map(_ => Int(rng.below(5)))
+        values = everyone(valuation).map(_ => Int(rng.below(5)))
         division.add(Item { name: "extra {step}", values })
-        expect_promises(rows_of(division.valuation), division)
+        expect_promises(division.valuation, division)
       }
       else => _ = expect_withdrawn(edit division, rng.below(division.valuation.items.size + 2) - 1)
     }
@@ -116,9 +110,9 @@ test "withdrawing follows the rules however a division began, between adding and
 test "withdrawing follows the rules for all values of 0 to 2, with two recipients and four items" {
   set_time_limit(120s)
   var outcomes = Set<Outcome>()
-  for rows in all_small_rows(2, 4) {
+  for valuation in all_small_valuations(2, 4) {
     for position in 0..=4 {
-      var division = Division.by_envy_cycles(valuation_of(rows))
+      var division = Division.by_envy_cycles(valuation)
       outcomes.add(expect_withdrawn(edit division, position))
     }
   }
@@ -130,7 +124,7 @@ test "what would remain follows the rules for any positions, good or bad, in any
   seed: u64,
 ) {
   var rng = random.new(seed)
-  valuation = valuation_of(random_rows(edit rng))
+  valuation = random_valuation(edit rng)
   count = valuation.items.size
   for division in [Division.by_turns(valuation), Division.by_envy_cycles(valuation)] {
     var positions = List.filled_by(count, position => Int(position))

@@ -1,17 +1,17 @@
 // Inputs that are drawn at random, or that cover every small case.
 
-import envyfree { Division }
+import envyfree { Division, Valuation }
 import random
 
-import ./estates { valuation_of }
-import ./plain { Bundles, Rows, plain_is_fair }
+import ./estates { estate_by }
+import ./plain { Bundles, plain_is_fair }
 
 // A low ceiling makes many ties and zeros.
-pub fn random_rows(edit rng: random.Rng) -> Rows {
+pub fn random_valuation(edit rng: random.Rng) -> Valuation {
   recipients = 1 + rng.below(7)
   items = rng.below(20)
   ceiling = [2, 4, 100, 1_000_000][rng.below(4)]
-  List.filled_by(recipients, _ => List.filled_by(items, _ => Int(rng.below(ceiling))))
+  estate_by(recipients, items, (_, _) => rng.below(ceiling))
 }
 
 pub fn random_bundles(edit rng: random.Rng, recipients: Size, items: Size) -> Bundles {
@@ -23,10 +23,9 @@ pub fn random_bundles(edit rng: random.Rng, recipients: Size, items: Size) -> Bu
 
 // Begins a division in any of the three ways. Bundles that are drawn at random are seldom fair, so
 // they're used whenever they are.
-pub fn random_division(edit rng: random.Rng, rows: Rows) -> Division {
-  valuation = valuation_of(rows)
-  by_hand = random_bundles(edit rng, rows.size, rows[0].size)
-  if plain_is_fair(rows, by_hand) {
+pub fn random_division(edit rng: random.Rng, valuation: Valuation) -> Division {
+  by_hand = random_bundles(edit rng, valuation.recipients.size, valuation.items.size)
+  if plain_is_fair(valuation, by_hand) {
     Division.from_bundles(valuation, by_hand)
   } else if rng.below(2) == 0 {
     Division.by_turns(valuation)
@@ -36,12 +35,9 @@ pub fn random_division(edit rng: random.Rng, rows: Rows) -> Division {
 }
 
 // Every way to give the items values of 0 to 2.
-pub fn all_small_rows(recipients: Size, items: Size) -> List<Rows> {
+pub fn all_small_valuations(recipients: Size, items: Size) -> List<Valuation> {
   List.filled_by(3.pow(recipients * items), code => {
-    List.filled_by(
-      recipients,
-      row => List.filled_by(items, item => code / 3.pow(row * items + item) % 3),
-    )
+    estate_by(recipients, items, (recipient, item) => code / 3.pow(recipient * items + item) % 3)
   })
 }
 
