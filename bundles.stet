@@ -78,7 +78,6 @@ pub fn holder_of(bundles: [List<Size>], item: Size) -> Size {
   proved require times_given(bundles, item) == 1
   claim result < bundles.size and bundles[result].has(item)
 
-  prove any bundle in bundles { bundle.has(item) }
   bundles.find_where(bundle => bundle.has(item)) else panic("every item is in a bundle")
 }
 

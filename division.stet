@@ -174,7 +174,6 @@ fn settle(
 
   var shares = Shares.new(valuation, bundles)
   loops = shares.trade_away_loops(valuation, lists_trades)
-  proof lemmas.trades_keep_the_promises(items, old bundles, shares.bundles, items.size)
   proof settled_shares_have_no_loop(shares, items, items.size)
   (Division { valuation, shares }, loops)
 }

@@ -63,9 +63,7 @@ pub fn improve_shares(edit shares: Shares, valuation: Valuation) -> Improvement 
       and nobody_loses(items, old shares.bundles, shares.bundles)
 
     invariant search.is_valid(items, valuation.recipients.size)
-    invariant are_true_steps(items, old shares.bundles, steps)
     invariant shares.bundles == after_steps(old shares.bundles, steps)
-    invariant every each in steps { can_name_step(each, valuation) }
     decreases room_to_gain(shares.worths)
 
     exchange = search.first_unblocked(Market.new(valuation, shares.bundles)) else break

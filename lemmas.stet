@@ -108,8 +108,6 @@ pub proof fn steps_follow_on(items: [Item], bundles: [List<Size>], first: [Step]
   claim after_steps(bundles, first + second) == after_steps(halfway, second)
 
   if second.size > 0 {
-    earlier = second[..second.size - 1]
-    steps_follow_on(items, bundles, first, earlier)
-    prove (first + second)[..first.size + second.size - 1] == first + earlier
+    steps_follow_on(items, bundles, first, second[..second.size - 1])
   }
 }

@@ -4,7 +4,7 @@ must only panic explicitly
 
 import ./rules { gives_each_once }
 import ./valuation { Valuation }
-import ./withdrawal_lemmas { leaving_out_keeps_each_once, no_item_is_mistaken, one_more_item }
+import ./withdrawal_lemmas { leaving_out_keeps_each_once, no_item_is_mistaken }
 import ./withdrawal_rules {
   are_good_positions, has_the_other_items, is_first_bad_position, kept_positions, new_position,
   remaining_bundle, remaining_bundles, remaining_items,
@@ -27,7 +27,6 @@ pub fn check_positions(positions: [Int], item_count: Size) fails InvalidPosition
 
   var is_given = List.filled(item_count, false)
   for at, position in positions {
-    invariant are_good_positions(positions[..at], item_count)
     invariant every item, given in is_given { given == positions[..at].has(item) }
 
     if position < 0 or position >= item_count { fail :unknown_item(position) }
@@ -79,7 +78,6 @@ fn renumber(item_count: Size, gone: [Int]) -> (List<Size>, List<Size?>) {
   var kept = List<Size>(), new_positions = List<Size?>()
   for item in 0..item_count {
     invariant kept == kept_positions(item, gone)
-    invariant new_positions.size == item and are_new_positions(new_positions, gone)
 
     new_positions.push(if is_gone[item] { none } else { kept.size })
     if not is_gone[item] { kept.push(item) }
@@ -105,6 +103,5 @@ proof fn renumbering_leaves_the_rest(bundle: [Size], new_positions: [Size?], gon
 
   if bundle.size > 0 {
     renumbering_leaves_the_rest(bundle[..bundle.size - 1], new_positions, gone)
-    one_more_item(bundle, gone)
   }
 }

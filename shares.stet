@@ -186,20 +186,11 @@ pub fn Shares.trade_away_loops(
 
   var loops = List<List<Taking>>()
   while find_loop(@worths) is some(circle) {
-    invariant has_envy_loop(items, old @bundles) or self == old self
-    invariant is_permutation(@bundles, old @bundles)
-      and keeps_or_gains(items, old @bundles, @bundles)
-    invariant room_to_gain(@worths) <= room_to_gain(old @worths)
-    invariant every takings in loops { can_name_takings(takings, @bundles.size) }
-    invariant if lists_trades {
-      are_true_steps(items, old @bundles, as_steps(loops))
-        and @bundles == after_steps(old @bundles, as_steps(loops))
-    }
-
+    // The trades that are listed so far account for all that has moved.
+    invariant if lists_trades { @bundles == after_steps(old @bundles, as_steps(loops)) }
     decreases room_to_gain(@worths)
 
     spec before = self
-    spec earlier = loops
     prove is_envy_loop(items, @bundles, circle)
     if lists_trades { loops.push(@takings(valuation, circle)) }
     @trade(circle, proof_only(items))
@@ -207,8 +198,6 @@ pub fn Shares.trade_away_loops(
       @bundles == after_trade(before.bundles, loops[loops.size - 1])
     }
 
-    prove if lists_trades { is_true_trade(items, before.bundles, loops[loops.size - 1]) }
-    prove if lists_trades { as_steps(loops)[..loops.size - 1] == as_steps(earlier) }
     proof gains_use_up_room(before.worths, @worths, circle[0])
   }
 

@@ -64,12 +64,11 @@ proof fn leaving_out_keeps_the_counts(bundle: [Size], item_count: Size, gone: [I
     leaving_out_keeps_the_counts(bundle[..bundle.size - 1], item_count, gone, at)
     one_more_item(bundle, gone)
     new_positions_lead_back(item_count, gone)
-    prove gone.has(last) or (new_position(last, gone) == at) == (last == kept[at])
   }
 }
 
 // The step that each induction over a bundle takes.
-pub proof fn one_more_item(bundle: [Size], gone: [Int]) {
+proof fn one_more_item(bundle: [Size], gone: [Int]) {
   require bundle.size > 0
 
   spec last = bundle[bundle.size - 1]
