@@ -67,8 +67,9 @@ fn label(name: Str, position: Size, is_numbered: Bool) -> Text {
 
 // A bundle's items are listed with commas between them, and an empty bundle as "nothing".
 fn are_unclear_in_a_list(looks: [Text]) -> Bool {
+  if are_unclear(looks) { return true }
   nothing = look_of("nothing")
-  are_unclear(looks) or looks.any(look => look.has(',') or look == nothing)
+  looks.any(look => look.has(',') or look == nothing)
 }
 
 fn are_unclear(looks: [Text]) -> Bool {
