@@ -26,16 +26,10 @@ Rules 1 to 3 hold for every division, however it was made or changed.
 14. Values that make no sense are refused. Any refusal changes nothing, and names a real fault.
 
 ## Other rules that a user would notice
-- A picker may not pass, even if they value nothing that's left.
-- Thousands of recipients are out of scope.
 - A bundle that's worth exactly as much as my own isn't envied.
 - A bundle lists its items in the order they were put in it.
 - If envy forms several loops at once, they're traded one at a time, and the same input always
   gives the same division.
-- A printed report numbers all the recipients if one's name is blank or ends in `#` and digits, or
-  if two look alike, ignoring case, spacing, unprintable characters and how an accent was typed. It
-  numbers all the items for the same reasons, or if one has a comma or is called "nothing". Letters
-  that only resemble each other, such as a Latin and a Cyrillic "a", count as different.
 - Printed text replaces any control character in a name, so a name can't add a line to it. It also
   replaces characters that override the direction of text, and has no invisible direction marks.
 - A printed report, and a printed list of exchanges, steps or trades, ends with a line break.
